@@ -86,3 +86,6 @@ pub fn ResultFile.row(self, index: Int) -> Row {
   (line, _) = @content[@row_starts[index]..].cut('\n')
   parse_row(line) else panic("every row was parsed when the file was read")
 }
+
+// The files that the keeper has in hand. Copying a Catalog doesn't copy them.
+pub type Catalog = Map<FileId, Frozen<ResultFile>>

@@ -1,0 +1,38 @@
+// Checks a mirror's copies against the keeper's own files, by checksums and sample lookups.
+import error
+import tasks
+import ./mirror_api { Answer, CopyBytes, HeldCopy, MirrorApi, Visit }
+import ./result_file { Catalog, FileId }
+
+const samples_per_copy = 3
+const lookups_at_once = 8
+
+pub type Health =
+  | sound
+  | damaged       // Its checksum or one of its answers was wrong.
+  | failing       // The mirror responded to a lookup with an error.
+  | unrecognized  // The keeper has no such file to compare it with.
+
+pub data CheckedCopy { id: FileId, bytes: CopyBytes, is_open: Bool, health: Health }
+
+// Fails if the mirror stops answering, or restarts along the way.
+pub fn check_copies(api: MirrorApi, visit: Visit, files: Catalog) -> List<CheckedCopy> {
+  tasks.map(visit.copies, max_tasks: lookups_at_once, held => {
+    health = check_copy(api, visit.boot, held, files)
+    CheckedCopy { id: held.id(), bytes: held.bytes, is_open: held.is_open, health }
+  })
+}
+
+fn check_copy(api: MirrorApi, boot: Str, held: HeldCopy, files: Catalog) -> Health {
+  file = files.get(held.id()) else return :unrecognized
+  if held.sha256.lower_ascii() != file.sha256 { return :damaged }
+
+  for _ in 0..samples_per_copy {
+    row = file.row(Random.below(file.row_count()))
+    answer = api.look_up(held, row.candidate) else return :failing
+    if answer.boot != boot { fail error.other("it restarted during the check") }
+    if answer.edition != Int(held.edition) or answer.row != row.line { return :damaged }
+  }
+
+  :sound
+}

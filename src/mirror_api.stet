@@ -1,0 +1,79 @@
+// The calls that the keeper makes to a mirror, as PROTOCOL.md describes them.
+import error
+import json { Json }
+import streams
+import web
+import ./config { Positive }
+import ./result_file { FileId, ResultFile }
+
+pub type MirrorApi { keeper: web.Client, public: web.Client }
+
+// No file of ours comes near a terabyte, and the bound lets a mirror's sizes be added up.
+pub type CopyBytes = Int where 0 <= it <= 1 << 40
+
+pub data HeldCopy {
+  province: Text,
+  edition: Positive,
+  sha256: Text,
+  bytes: CopyBytes,
+  is_open: Bool,
+}
+
+pub fn HeldCopy.id(self) -> FileId { FileId { province: @province, edition: @edition } }
+
+pub data Visit is Json { boot: Text, ticket: Text, copies: List<HeldCopy> }
+pub data Answer is Json { boot: Text, edition: Int? = none, row: Text? = none }
+
+pub fn MirrorApi.new(url: Url, take auth: web.Auth?, timeout: Duration) -> MirrorApi {
+  retry = web.Retry { max_attempts: 2, statuses: [429, 500, 502, 503, 504] }
+  MirrorApi {
+    keeper: web.Client { site: web.site(url), timeout, retry, auth },
+    public: web.Client { site: web.site(url), timeout, retry },
+  }
+}
+
+pub fn MirrorApi.begin_visit(self) -> Visit {
+  @keeper.post("/visits", :empty, :repeatable).parse_json<Visit>()
+}
+
+// An open copy is asked just as the public would ask it. Returns none if the mirror is up, but
+// fails on this copy.
+pub fn MirrorApi.look_up(self, held: HeldCopy, candidate: Str) -> Answer? {
+  sent = if held.is_open {
+    @public.send("/results/{held.province}/{candidate}", web.Request {})
+  } else {
+    @keeper.send("/copies/{held.province}/{held.edition}/{candidate}", web.Request {})
+  }
+
+  :response(response) = sent else fail error.other("a lookup failed: {sent.describe()}")
+  match response.status {
+    200 | 404 => response.parse_json<Answer>()
+    500 => none
+    else => fail error.other("a lookup got status {response.status}")
+  }
+}
+
+// These allow for a slow link, and for a mirror that indexes a file before it answers.
+const upload_silence = 30s
+const upload_time_limit = 30m
+
+pub fn MirrorApi.upload(self, id: FileId, file: ResultFile) {
+  call = web.Request { method: "PUT", timeout: upload_silence }
+  sent = @keeper.upload(
+    "/copies/{id.province}/{id.edition}",
+    call,
+    file.content.size,
+    upload_time_limit,
+    (edit at) => streams.next_from(file.content, edit at),
+  )
+  _ = sent.require_success(call)
+}
+
+pub fn MirrorApi.unseal(self, id: FileId, ticket: Str) {
+  _ = @keeper.post("/copies/{id.province}/{id.edition}/unseal?ticket={ticket}", :empty, :repeatable)
+}
+
+pub fn MirrorApi.remove(self, id: FileId, ticket: Str) {
+  call = web.Request { method: "DELETE" }
+  _ = @keeper.request("/copies/{id.province}/{id.edition}?ticket={ticket}", call)
+}
