@@ -1,0 +1,172 @@
+// What the keeper knows about one mirror, and what it has decided for it.
+import ./checks { CheckedCopy }
+import ./result_file { FileId }
+
+pub type Action = upload | unseal | remove
+pub data Chore { action: Action, id: FileId }
+
+// A mirror that has had this many setbacks with a province is benched for it: the keeper leaves
+// those copies alone for a while, and gives the province to another mirror.
+const setbacks_to_bench = 3
+
+pub type Mirror {
+  pub readonly name: Text,
+  pub readonly url: Text,
+  pub readonly space_bytes: Size,
+  // How long it may be silent or failing before it's replaced, and how long it's benched for.
+  patience: Duration,
+  // The boot id that passed the latest check. It's none after a failed check or a restart.
+  pub readonly checked_boot: Text? = none,
+  // What it held at the last check that it passed.
+  pub readonly copies: List<CheckedCopy> = [],
+  // The provinces that it should hold.
+  pub assigned: List<Text> = [],
+  // The provinces that it mustn't be listed for, because its open copy is about to change.
+  pub withdrawn: Set<Text> = Set(),
+  troubles: Troubles = Troubles {},
+}
+  // Nothing but a check makes a mirror trusted, or changes what it's trusted with.
+  claim every method except [record_check] {
+    (@checked_boot is none or @checked_boot == old @checked_boot) and @copies == old @copies
+  }
+
+type Troubles {
+  silent_since: MonotonicTime? = none,
+  failing_since: Map<FileId, MonotonicTime> = Map(),
+  // When each chore ended, until a later check shows whether it worked. Its reply may be lost.
+  attempts: Map<Chore, MonotonicTime> = Map(),
+  setbacks: Map<Text, Int> = Map(),
+  benched_until: Map<Text, MonotonicTime> = Map(),
+}
+
+pub fn Mirror.new(name: Str, url: Str, space_bytes: Size, patience: Duration) -> Mirror {
+  claim result.checked_boot is none
+
+  Mirror { name, url, space_bytes, patience }
+}
+
+pub fn Mirror.holds(self, id: FileId) -> Bool { @copies.any(held => held.id == id) }
+
+pub fn Mirror.free_bytes(self) -> Int { @space_bytes - @copies.sum(held => Int(held.bytes)) }
+
+// Whether it may be listed for this edition.
+pub fn Mirror.serves(self, id: FileId) -> Bool {
+  @checked_boot is not none
+    and not @withdrawn.has(id.province)
+    and @copies.any(held => held.id == id and held.is_open and held.health is :sound)
+}
+
+pub fn Mirror.can_unseal(self, id: FileId) -> Bool {
+  @checked_boot is not none
+    and not @is_benched(id.province)
+    and @copies.any(held => held.id == id and not held.is_open and held.health is :sound)
+}
+
+pub fn Mirror.is_ready(self, id: FileId) -> Bool { @serves(id) or @can_unseal(id) }
+
+// Whether the public can already get a later edition than this one from it.
+pub fn Mirror.is_past(self, id: FileId) -> Bool {
+  @copies.any(held => {
+    held.is_open and held.id.province == id.province and held.id.edition > id.edition
+  })
+}
+
+pub fn Mirror.is_benched(self, province: Str) -> Bool { @troubles.benched_until.has(province) }
+
+pub fn Mirror.is_lost(self, now: MonotonicTime) -> Bool {
+  @troubles.silent_since is some(since) and now - since >= @patience
+}
+
+pub fn Mirror.has_been_tried(self) -> Bool {
+  @checked_boot is not none or @troubles.silent_since is not none
+}
+
+// The files that have been sent to it since its last check began.
+pub fn Mirror.unconfirmed_uploads(self) -> List<FileId> {
+  @troubles.attempts.keys().filter(chore => chore.action is :upload).map(chore => chore.id)
+}
+
+// Takes note of the boot id as a check begins, so that a restart counts before that check ends.
+pub fn Mirror.record_boot(edit self, boot: Str) {
+  claim if old @checked_boot == boot { @checked_boot == boot } else { @checked_boot is none }
+
+  if @checked_boot != boot { @checked_boot = none }
+}
+
+// A mirror that doesn't answer may have restarted, so it's no longer trusted.
+pub fn Mirror.record_silence(edit self, now: MonotonicTime) {
+  claim @checked_boot is none
+
+  @checked_boot = none
+  if @troubles.silent_since is none { @troubles.silent_since = now }
+}
+
+pub fn Mirror.record_attempt(edit self, chore: Chore, ended: MonotonicTime) {
+  @troubles.attempts[chore] = ended
+}
+
+pub fn Mirror.record_check(edit self, boot: Str, found: [CheckedCopy], began: MonotonicTime) {
+  // Only what this check found sound is trusted. Nothing carries over from an earlier boot.
+  claim @checked_boot == boot
+  claim every held in @copies { held.health is not :sound or found.has(held) }
+
+  @troubles.silent_since = none
+  @troubles.time_failures(found, began)
+  judged = found.map(held => {
+    if @is_written_off(held.id, began) { CheckedCopy { ..held, health: :damaged } } else { held }
+  })
+
+  var set_back = @troubles.settle_attempts(found, began)
+  for held in judged {
+    if held.health is :damaged and not @has_damaged(held.id) { set_back.add(held.id.province) }
+  }
+
+  @troubles.update_bench(set_back, began, @patience)
+  @checked_boot = boot
+  @copies = judged
+}
+
+pub fn Mirror.has_damaged(self, id: FileId) -> Bool {
+  @copies.any(held => held.id == id and held.health is :damaged)
+}
+
+// A copy stays damaged until it's gone, since the next samples may well miss the bad row.
+fn Mirror.is_written_off(self, id: FileId, now: MonotonicTime) -> Bool {
+  @has_damaged(id) or (@troubles.failing_since.get(id) is some(since) and now - since >= @patience)
+}
+
+fn Troubles.time_failures(edit self, found: [CheckedCopy], now: MonotonicTime) {
+  failing = found.filter(held => held.health is :failing)
+  @failing_since = Map.of(failing, held => (held.id, @failing_since.get(held.id) else now))
+}
+
+// Returns the provinces with a chore that should have shown in this check, and doesn't.
+fn Troubles.settle_attempts(edit self, found: [CheckedCopy], began: MonotonicTime) -> Set<Text> {
+  var undone = Set<Text>()
+  for chore, ended in @attempts {
+    if ended < began and not chore.shows_in(found) { undone.add(chore.id.province) }
+  }
+
+  @attempts.retain((chore, ended) => ended >= began and not chore.shows_in(found))
+  undone
+}
+
+fn Chore.shows_in(self, found: [CheckedCopy]) -> Bool {
+  match @action {
+    :upload => found.any(held => held.id == @id)
+    :unseal => found.any(held => held.id == @id and held.is_open)
+    :remove => not found.any(held => held.id == @id)
+  }
+}
+
+fn Troubles.update_bench(edit self, set_back: Set<Text>, now: MonotonicTime, rest: Duration) {
+  @benched_until.retain((_, until) => now < until)
+  for province in set_back {
+    edit count = @setbacks.get_or_insert(province, 0)
+    count += 1
+    if count == setbacks_to_bench {
+      count = 0
+      @benched_until[province] = now + rest
+    }
+  }
+}
