@@ -47,6 +47,10 @@ pub fn Mirror.new(name: Str, url: Str, space_bytes: Size, patience: Duration) ->
 
 pub fn Mirror.holds(self, id: FileId) -> Bool { @copies.any(held => held.id == id) }
 
+pub fn Mirror.has_open(self, id: FileId) -> Bool {
+  @copies.any(held => held.id == id and held.is_open)
+}
+
 pub fn Mirror.free_bytes(self) -> Int { @space_bytes - @copies.sum(held => Int(held.bytes)) }
 
 // Whether it may be listed for this edition.

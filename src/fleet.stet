@@ -1,0 +1,134 @@
+// All that the keeper's tasks share. It uses no ports: the tasks tell it what they saw and the
+// time, and it tells them what to do.
+import ./checks { CheckedCopy }
+import ./config { Config, Province }
+import ./mirror_state { Chore, Mirror }
+import ./result_file { Catalog, FileId, ResultFile }
+import ./rollout { Goal }
+import ./routing { Table }
+
+// A mirror is named by its position in the config.
+pub type Fleet {
+  event: Config,
+  // How long the table's readers get to stop using a mirror that's no longer listed.
+  drain: Duration,
+  mirrors: List<Mirror>,
+  catalog: Catalog,
+  // The latest draft, which may not have been saved yet.
+  routes: Table,
+  // When each province's readers will have left each mirror. There's no entry while any table that
+  // may be on disk lists that mirror.
+  drained_at: Map<(Text, Int), MonotonicTime> = Map(),
+}
+  // An edition number never goes down.
+  claim every method {
+    every province: Text { @routes.edition(province) >= (old @routes).edition(province) }
+  }
+
+pub fn Fleet.new(
+  take event: Config,
+  take routes: Table,
+  take catalog: Catalog,
+  drain: Duration,
+  patience: Duration,
+) -> Fleet {
+  claim identical(result.routes, old routes)
+
+  mirrors = event.mirrors.map(one => Mirror(one.name, one.url.text(), one.space_bytes, patience))
+  Fleet { event, drain, mirrors, catalog, routes }
+}
+
+// ## Files
+
+pub fn Fleet.files(self) -> Catalog { @catalog }
+
+pub fn Fleet.add_file(edit self, id: FileId, take file: Frozen<ResultFile>) { @catalog[id] = file }
+
+fn Fleet.editions(self, province: Str) -> List<Size> {
+  @catalog.filter_map((id, _) => if id.province == province { Size.of(id.edition) } else { none })
+}
+
+fn Fleet.goal(self, province: Province) -> Goal {
+  Goal {
+    province: province.name,
+    opens_at: @event.opens_at,
+    needed: @event.copies_needed(province),
+    spares: @event.spare_copies,
+    listed: @routes.edition(province.name),
+    newest: @editions(province.name).max() else 0,
+  }
+}
+
+// ## Checks and chores
+
+pub fn Fleet.has_tried_all(self) -> Bool { @mirrors.all(mirror => mirror.has_been_tried()) }
+
+pub fn Fleet.record_boot(edit self, index: Int, boot: Str) { @mirrors[index].record_boot(boot) }
+
+pub fn Fleet.record_silence(edit self, index: Int, now: MonotonicTime) {
+  @mirrors[index].record_silence(now)
+}
+
+pub fn Fleet.record_check(
+  edit self,
+  index: Int,
+  boot: Str,
+  found: [CheckedCopy],
+  began: MonotonicTime,
+) {
+  @mirrors[index].record_check(boot, found, began)
+}
+
+pub fn Fleet.record_attempt(edit self, index: Int, chore: Chore, ended: MonotonicTime) {
+  @mirrors[index].record_attempt(chore, ended)
+}
+
+// Returns what to unseal and remove in the visit that has just checked this mirror. A chore that
+// changes what the public gets first withdraws the mirror, and is held back until it has drained.
+// The mirror stays withdrawn until its next check shows what came of that.
+pub fn Fleet.take_chores(edit self, index: Int, now: Moment, tick: MonotonicTime) -> List<Chore> {
+  @mirrors[index].withdrawn.clear()
+
+  var chores = List<Chore>()
+  for province in @event.provinces {
+    chore = @goal(province).next_chore(@mirrors[index], @mirrors, now) else continue
+    if chore.action is :unseal or @mirrors[index].has_open(chore.id) {
+      @mirrors[index].withdrawn.add(province.name)
+      if not @is_drained(province.name, index, tick) { continue }
+    }
+
+    chores.push(chore)
+  }
+
+  chores
+}
+
+fn Fleet.is_drained(self, take province: Text, index: Int, now: MonotonicTime) -> Bool {
+  @drained_at.get((province, index)) is some(time) and now >= time
+}
+
+// ## The table
+
+// Brings the table up to date. The caller saves it and calls `record_saved` before the next draft.
+pub fn Fleet.draft_table(edit self, now: Moment) -> Table {
+  // A province that's no longer in the config keeps its edition, and has no mirrors.
+  for name in @routes.provinces.keys() { @routes.relist(name, @routes.edition(name), []) }
+
+  for province in @event.provinces {
+    edition = @goal(province).edition_to_list(@editions(province.name), @mirrors, now)
+    @routes.relist(province.name, edition, @mirrors)
+  }
+
+  @drained_at.retain((key, _) => not @routes.lists(key.0, @mirrors[key.1].name))
+  @catalog.retain((id, _) => id.edition >= @routes.edition(id.province))
+  @routes
+}
+
+pub fn Fleet.record_saved(edit self, now: MonotonicTime) {
+  for province in @event.provinces {
+    for index, mirror in @mirrors {
+      if @routes.lists(province.name, mirror.name) { continue }
+      _ = @drained_at.get_or_insert((province.name, index), now + @drain)
+    }
+  }
+}

@@ -1,0 +1,67 @@
+import system
+import ./samples { at, hue, open_copy, sealed_copy }
+
+const the_hour = Moment.from_seconds(1_800_000_000)
+
+// Huế needs one of the two mirrors, and each of its editions has 30 bytes.
+fn two_mirrors(newest: Int, space_bytes: Size = 1000) -> Fleet {
+  mirrors = ["a", "b"].map(name => {
+    config.Mirror { name, url: system.any_setting("https://{name}.example"), space_bytes }
+  })
+
+  event = Config {
+    opens_at: the_hour,
+    demand_per_copy: 10,
+    min_copies: 1,
+    spare_copies: 0,
+    provinces: [Province { name: "hue", demand: 10 }],
+    mirrors,
+  }
+
+  var fleet = Fleet(event, Table(), Map(), 2s, 30s)
+  for edition in 1..=newest {
+    fleet.add_file(hue(edition), Frozen.of(ResultFile.parse("candidate,maths\n7,9.25\ntotal,1")))
+  }
+
+  fleet
+}
+
+// Mirror a is in the saved table, and b is empty.
+fn serving_on_a(newest: Int) -> Fleet {
+  var fleet = two_mirrors(newest)
+  fleet.record_check(0, "first", [open_copy(1)], at(0s))
+  fleet.record_check(1, "first", [], at(0s))
+  expect fleet.draft_table(the_hour).lists("hue", "a")
+  fleet.record_saved(at(0s))
+  fleet
+}
+
+test "a listed mirror changes only after a table without it is saved, and has drained" {
+  var fleet = serving_on_a(2)
+  found = [open_copy(1, each(:sound, :damaged)), sealed_copy(2)]
+  fleet.record_check(0, "first", found, at(10s))
+  expect fleet.take_chores(0, the_hour, at(10s)).is_empty()
+  expect not fleet.draft_table(the_hour).lists("hue", "a")
+  expect fleet.take_chores(0, the_hour, at(20s)).is_empty()
+
+  fleet.record_saved(at(20s))
+  expect fleet.take_chores(0, the_hour, at(21s)).is_empty()
+  expect fleet.take_chores(0, the_hour, at(22s)).size == 1
+  expect not fleet.draft_table(the_hour).lists("hue", "a")
+}
+
+test "a draft that lists a mirror counts, even if its save seemed to fail" {
+  var fleet = serving_on_a(1)
+  fleet.record_check(1, "first", [open_copy(1)], at(10s))
+  expect fleet.draft_table(the_hour).lists("hue", "b")
+
+  fleet.record_check(1, "first", [open_copy(1, :damaged)], at(20s))
+  expect fleet.take_chores(1, the_hour, at(20s)).is_empty()
+}
+
+test "a province that leaves the config keeps its edition, and loses its mirrors" {
+  var fleet = serving_on_a(1)
+  fleet.event.provinces = []
+  routes = fleet.draft_table(the_hour)
+  expect routes.edition("hue") == 1 and not routes.lists("hue", "a")
+}
