@@ -38,6 +38,9 @@ pub fn Config.copies_needed(self, province: Province) -> Positive {
   max(@min_copies, province.demand.ceil_div(@demand_per_copy))
 }
 
+// The space that a mirror sets aside for a file, which leaves room for a correction beside it.
+pub fn space_for(file_bytes: Size) -> Size { 2 * file_bytes }
+
 // Returns why the keeper couldn't work with this config, if there's a reason.
 pub fn Config.problem(self) -> LogLine? {
   if first_repeat(@provinces.map(province => "{province.name}")) is some(name) {

@@ -3,6 +3,7 @@
 import ./checks { CheckedCopy }
 import ./config { Config, Province }
 import ./mirror_state { Chore, Mirror }
+import ./placement { Holding, Host, Need, Tie }
 import ./result_file { Catalog, FileId, ResultFile }
 import ./rollout { Goal }
 import ./routing { Table }
@@ -48,6 +49,8 @@ fn Fleet.editions(self, province: Str) -> List<Size> {
   @catalog.filter_map((id, _) => if id.province == province { Size.of(id.edition) } else { none })
 }
 
+fn Fleet.bytes_of(self, id: FileId) -> Size? { @catalog.get(id).map(file => file.content.size) }
+
 fn Fleet.goal(self, province: Province) -> Goal {
   Goal {
     province: province.name,
@@ -57,6 +60,74 @@ fn Fleet.goal(self, province: Province) -> Goal {
     listed: @routes.edition(province.name),
     newest: @editions(province.name).max() else 0,
   }
+}
+
+// ## Assignments and uploads
+
+pub data Assignment { province: Text, mirrors: List<Text>, wanted: Int }
+
+// Assigns each province that has a file, and replaces the mirrors that are lost or benched.
+pub fn Fleet.replan(edit self, now: MonotonicTime) -> List<Assignment> {
+  goals = @event.provinces.map(province => @goal(province))
+  needs = @event.provinces.filter_map(province => @need(province))
+  var hosts = @mirrors.map(mirror => {
+    Host(mirror.free_bytes(), Map.of(goals, goal => (goal.province, holding(mirror, goal, now))))
+  })
+
+  placement.place(needs, edit hosts)
+  for index, host in hosts { @mirrors[index].assigned = host.provinces }
+
+  needs.map(need => {
+    chosen = @mirrors.filter(mirror => mirror.assigned.has(need.province))
+    names = chosen.map(mirror => mirror.name)
+    Assignment { province: need.province, mirrors: names, wanted: need.needed + need.spares }
+  })
+}
+
+fn Fleet.need(self, province: Province) -> Need? {
+  goal = @goal(province)
+  sizes = [goal.listed, goal.newest].filter_map(edition => @bytes_of(goal.file(edition)))
+  Need {
+    province: province.name,
+    bytes: config.space_for(try sizes.max()),
+    demand: province.demand,
+    needed: goal.needed,
+    spares: goal.spares,
+  }
+}
+
+fn holding(mirror: Mirror, goal: Goal, now: MonotonicTime) -> Holding {
+  copies = mirror.copies.filter(held => held.id.province == goal.province)
+  is_barred = mirror.is_lost(now) or mirror.is_benched(goal.province) or goal.is_outrun_by(mirror)
+  Holding {
+    tie: tie(is_barred, mirror.assigned.has(goal.province), not copies.is_empty()),
+    bytes: copies.sum(held => Int(held.bytes)),
+  }
+}
+
+table tie(is_barred: Bool, is_assigned: Bool, has_copy: Bool) -> Tie {
+  true | _    | _    => :barred
+  _    | true | _    => :assigned
+  _    | _    | true => :holds_copy
+  _    | _    | _    => :unrelated
+}
+
+// The next file to send to this mirror. The busiest province's goes first.
+pub fn Fleet.next_upload(self, index: Int) -> (FileId, Frozen<ResultFile>)? {
+  mirror = @mirrors[index]
+  if mirror.checked_boot is none { return none }
+
+  sent = mirror.unconfirmed_uploads()
+  free_bytes = mirror.free_bytes() - sent.filter_map(id => @bytes_of(id)).sum()
+  for province in @event.provinces.sorted_by(one => -one.demand) {
+    if not mirror.assigned.has(province.name) or mirror.is_benched(province.name) { continue }
+    for id in @goal(province).missing_files(mirror) {
+      file = @catalog.get(id) else panic("the listed and newest editions are in the catalog")
+      if not sent.has(id) and file.content.size <= free_bytes { return (id, file) }
+    }
+  }
+
+  none
 }
 
 // ## Checks and chores

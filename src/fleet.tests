@@ -65,3 +65,31 @@ test "a province that leaves the config keeps its edition, and loses its mirrors
   routes = fleet.draft_table(the_hour)
   expect routes.edition("hue") == 1 and not routes.lists("hue", "a")
 }
+
+fn Fleet.chosen(edit self, elapsed: Duration) -> Text { @replan(at(elapsed))[0].mirrors.join(" ") }
+
+test "a province moves when its mirror has been silent too long, and doesn't move back" {
+  var fleet = serving_on_a(1)
+  expect fleet.chosen(0s) == "a"
+  fleet.record_silence(0, at(1s))
+  expect fleet.chosen(30s) == "a" and fleet.next_upload(1) is none
+  expect fleet.chosen(31s) == "b" and fleet.next_upload(1) is some((id, _)) and id == hue(1)
+
+  fleet.record_check(0, "first", [open_copy(1)], at(40s))
+  expect fleet.chosen(40s) == "b"
+}
+
+test "a file isn't sent again until a check shows that it didn't arrive" {
+  var fleet = serving_on_a(2)
+  expect fleet.chosen(0s) == "a"
+  fleet.record_attempt(0, Chore { action: :upload, id: hue(2) }, at(1s))
+  expect fleet.next_upload(0) is none
+
+  fleet.record_check(0, "first", [open_copy(1)], at(2s))
+  expect fleet.next_upload(0) is not none
+}
+
+test "a mirror needs room for a correction too" {
+  var tight = two_mirrors(1, space_bytes: 59), roomy = two_mirrors(1, space_bytes: 60)
+  expect tight.chosen(0s) == "" and roomy.chosen(0s) == "a"
+}
