@@ -41,6 +41,10 @@ pub fn Config.copies_needed(self, province: Province) -> Positive {
 // The space that a mirror sets aside for a file, which leaves room for a correction beside it.
 pub fn space_for(file_bytes: Size) -> Size { 2 * file_bytes }
 
+pub fn Config.has_space_for(self, province: Province, file_bytes: Size) -> Bool {
+  @mirrors.count(mirror => mirror.space_bytes >= space_for(file_bytes)) >= @copies_needed(province)
+}
+
 // Returns why the keeper couldn't work with this config, if there's a reason.
 pub fn Config.problem(self) -> LogLine? {
   if first_repeat(@provinces.map(province => "{province.name}")) is some(name) {

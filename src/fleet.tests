@@ -1,24 +1,8 @@
-import system
-import ./samples { at, hue, open_copy, sealed_copy }
+import ./samples { at, hue, open_copy, sealed_copy, small_event, the_hour }
 
-const the_hour = Moment.from_seconds(1_800_000_000)
-
-// Huế needs one of the two mirrors, and each of its editions has 30 bytes.
+// Each edition has 30 bytes.
 fn two_mirrors(newest: Int, space_bytes: Size = 1000) -> Fleet {
-  mirrors = ["a", "b"].map(name => {
-    config.Mirror { name, url: system.any_setting("https://{name}.example"), space_bytes }
-  })
-
-  event = Config {
-    opens_at: the_hour,
-    demand_per_copy: 10,
-    min_copies: 1,
-    spare_copies: 0,
-    provinces: [Province { name: "hue", demand: 10 }],
-    mirrors,
-  }
-
-  var fleet = Fleet(event, Table(), Map(), 2s, 30s)
+  var fleet = Fleet(small_event(space_bytes), Table(), Map(), 2s, 30s)
   for edition in 1..=newest {
     fleet.add_file(hue(edition), Frozen.of(ResultFile.parse("candidate,maths\n7,9.25\ntotal,1")))
   }

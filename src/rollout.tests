@@ -1,6 +1,4 @@
-import ./samples { holding, open_copy, sealed_copy }
-
-const the_hour = Moment.from_seconds(1_800_000_000)
+import ./samples { holding, open_copy, sealed_copy, the_hour }
 
 fn goal(listed: Size, newest: Size, needed: Positive = 2) -> Goal {
   Goal { province: "hue", opens_at: the_hour, needed, spares: 0, listed, newest }
