@@ -20,6 +20,7 @@ pub type Fleet {
   // When each province's readers will have left each mirror. There's no entry while any table that
   // may be on disk lists that mirror.
   drained_at: Map<(Text, Int), MonotonicTime> = Map(),
+  has_news: Bool = false,
 }
   // An edition number never goes down.
   claim every method {
@@ -134,10 +135,14 @@ pub fn Fleet.next_upload(self, index: Int) -> (FileId, Frozen<ResultFile>)? {
 
 pub fn Fleet.has_tried_all(self) -> Bool { @mirrors.all(mirror => mirror.has_been_tried()) }
 
-pub fn Fleet.record_boot(edit self, index: Int, boot: Str) { @mirrors[index].record_boot(boot) }
+pub fn Fleet.record_boot(edit self, index: Int, boot: Str) {
+  @mirrors[index].record_boot(boot)
+  @has_news = true
+}
 
 pub fn Fleet.record_silence(edit self, index: Int, now: MonotonicTime) {
   @mirrors[index].record_silence(now)
+  @has_news = true
 }
 
 pub fn Fleet.record_check(
@@ -148,6 +153,7 @@ pub fn Fleet.record_check(
   began: MonotonicTime,
 ) {
   @mirrors[index].record_check(boot, found, began)
+  @has_news = true
 }
 
 pub fn Fleet.record_attempt(edit self, index: Int, chore: Chore, ended: MonotonicTime) {
@@ -180,6 +186,8 @@ fn Fleet.is_drained(self, take province: Text, index: Int, now: MonotonicTime) -
 
 // ## The table
 
+pub fn Fleet.needs_draft(self) -> Bool { @has_news }
+
 // Brings the table up to date. The caller saves it and calls `record_saved` before the next draft.
 pub fn Fleet.draft_table(edit self, now: Moment) -> Table {
   // A province that's no longer in the config keeps its edition, and has no mirrors.
@@ -192,6 +200,7 @@ pub fn Fleet.draft_table(edit self, now: Moment) -> Table {
 
   @drained_at.retain((key, _) => not @routes.lists(key.0, @mirrors[key.1].name))
   @catalog.retain((id, _) => id.edition >= @routes.edition(id.province))
+  @has_news = false
   @routes
 }
 

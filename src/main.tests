@@ -1,7 +1,8 @@
 // These tests run the real main on a simulated machine.
-import server/scenarios { run_command, write_file }
+import server/scenarios { HostProcess, Peers, run_command, start_command, write_file }
+import ./scene { World, listing, watch }
 
-with scenarios
+with scenarios, Peers = World {}
 
 const valid_config = `
   {
@@ -30,5 +31,25 @@ test "a config with a mistake is refused" {
     write_file("exam/fleet.json", valid_config.replace(mistake.right, mistake.wrong))
     run = run_command("exam")
     expect run.exit_code == 2 and run.stderr.contains(mistake.message)
+  })
+}
+
+fn with_keeper(opens_in: Duration, story: fn(HostProcess)) {
+  scenarios.run(main, autostart: false, settings: ["MIRROR_TOKEN=placeholder"], () => {
+    scene.set_up(opens_in)
+    story(start_command("exam --replace-after 5s"))
+  })
+}
+
+test "files are uploaded sealed, and open at the announced time" {
+  with_keeper(10s, process => {
+    watch(9.9s)
+    expect listing("hue") == "0: " and Peers.mirrors.values().sum(one => one.uploads) == 6
+
+    watch(500ms)
+    expect listing("hue") == "1: a c d" and listing("son-la") == "1: a b c"
+
+    process.signal(:term)
+    expect process.wait_for_exit(1s) == 0 and listing("hue") == "1: a c d"
   })
 }
