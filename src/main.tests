@@ -38,10 +38,14 @@ test "a config with a mistake is refused" {
   })
 }
 
+// ## Opening
+
+const arguments = "exam --replace-after 5s"
+
 fn with_keeper(opens_in: Duration, story: fn(HostProcess)) {
   scenarios.run(main, autostart: false, settings: ["MIRROR_TOKEN=placeholder"], () => {
     scene.set_up(opens_in)
-    story(start_command("exam --replace-after 5s"))
+    story(start_command(arguments))
   })
 }
 
@@ -197,4 +201,150 @@ test "a mirror that missed a correction isn't listed, even when it's the only on
     watch(8s)
     expect listing("hue") == "2: d"
   })
+}
+
+test "an unseal that arrives late can't change a mirror that's listed again" {
+  with_open_results(process => {
+    for name in ["a", "c", "d"] {
+      late = Behavior { path: "/copies/hue/2/unseal", response: :late(20s) }
+      set_peer_behavior(name, late, optional: true)
+    }
+
+    scene.drop_in("hue", 2)
+    watch(40s)
+    expect process.stderr().contains("edition 2: failed") and listing("hue").starts_with("1:")
+  })
+}
+
+// ## The keeper's own failures
+
+test "restarting the keeper neither empties the table nor moves a file" {
+  with_open_results(process => {
+    _ = restart(process)
+    for _ in 0..50 {
+      watch(100ms)
+      expect listing("hue") == "1: a c d" and listing("son-la") == "1: a b c"
+    }
+
+    expect Peers.mirrors.values().sum(one => one.uploads) == 6
+  })
+}
+
+fn restart(process: HostProcess) -> HostProcess {
+  process.signal(:kill)
+  _ = process.wait_for_exit(1s)
+  start_command(arguments)
+}
+
+test "no listed mirror is changed while the table can't be saved" {
+  with_open_results(process => {
+    // Slow uploads leave time to fill the disk after the correction is accepted, and before any
+    // mirror is withdrawn for it.
+    for name in ["a", "c", "d"] {
+      set_peer_behavior(name, Behavior { path: "/copies", delay: 1s })
+    }
+
+    scene.drop_in("hue", 2)
+    watch(1.1s)
+    scenarios.set_disk_fault(:full)
+    watch(15s)
+    expect listing("hue") == "1: a c d" and process.stderr().contains("is out of date")
+
+    for name in ["a", "c", "d"] { set_peer(name, :ok) }
+    scenarios.set_disk_fault(:ok)
+    watch(10s)
+    expect listing("hue") == "2: a c d"
+  })
+}
+
+test "a second keeper refuses to start" {
+  with_open_results(_ => {
+    second = run_command(arguments)
+    expect second.exit_code == 1 and second.stderr.contains("another keeper")
+  })
+}
+
+test "a keeper with damaged state refuses to start" {
+  file = each("routing.json", "editions/hue.1.csv")
+  with_open_results(process => {
+    write_file("exam/state/{file}", "candidate,")
+    next = restart(process)
+    expect next.wait_for_exit(1s) == 1 and next.stderr().contains("is damaged")
+  })
+}
+
+test "whatever fails around the opening, it isn't early, and it happens" {
+  set_time_limit(120s)
+  with_keeper(4s, process => {
+    simulate(() => watch(5s))
+    _ = restart(process)
+    watch(25s)
+    expect_fully_served(1)
+  })
+}
+
+test "whatever fails during a correction, the rules hold, and it's finished" {
+  set_time_limit(120s)
+  with_open_results(process => {
+    scene.drop_in("hue", 2)
+    simulate(() => watch(11s))
+    _ = restart(process)
+    watch(25s)
+    expect_fully_served(2)
+  })
+}
+
+fn expect_fully_served(edition: Int) {
+  routes = scene.saved_table()
+  expect routes.edition("hue") == edition and routes.edition("son-la") == 1
+  for province, route in routes.provinces {
+    expect route.mirrors.size == 3
+    for entry in route.mirrors {
+      mirror = Peers.mirrors[entry.name]
+      expect entry.boot == mirror.boot()
+      expect mirror.copies.any(one => one.content.contains("{province},{route.edition}.25"))
+    }
+  }
+}
+
+type Victim = a | b | c | d
+type Mishap = restarts | is_wiped | rots | goes_down | stalls | is_flaky | recovers
+type Event = mirror(Victim, Mishap) | correction | keeper_killed
+type Story = List<(Event, u8)> where it.size <= 16
+
+test "the rules hold through any run of mishaps, and the fleet recovers" (story: Story) {
+  set_time_limit(120s)
+  with_keeper(6s, first => {
+    var process = first, edition = 1
+    for (event, pause) in story {
+      match event {
+        :mirror(victim, mishap) => befall(victim.name, mishap)
+        :correction => {
+          edition += 1
+          scene.drop_in("hue", edition)
+        }
+        :keeper_killed => process = restart(process)
+      }
+
+      watch(30ms * Int(pause))
+    }
+
+    for name in scene.mirror_names { befall(name, :recovers) }
+    watch(45s)
+    expect_fully_served(edition)
+  })
+}
+
+fn befall(name: Str, mishap: Mishap) {
+  match mishap {
+    :restarts => Peers.mirrors[name].boots += 1
+    :is_wiped => Peers.mirrors[name] = FakeMirror { boots: Peers.mirrors[name].boots + 1 }
+    :rots => for index in 0..Peers.mirrors[name].copies.size {
+      Peers.mirrors[name].copies[index].content = ""
+    }
+    :goes_down => set_peer(name, :down, optional: true)
+    :stalls => set_peer(name, :stall, optional: true)
+    :is_flaky => set_peer(name, :flaky(30), optional: true)
+    :recovers => set_peer(name, :ok, optional: true)
+  }
 }
