@@ -5,3 +5,4 @@ limits src/main.stet
   may connect to config with MIRROR_TOKEN
   may read $1/fleet.json, $1/results
   may edit $1/state
+  only src/mirror_api may use Http.send

@@ -164,6 +164,13 @@ pub fn Fleet.record_attempt(edit self, index: Int, chore: Chore, ended: Monotoni
 // changes what the public gets first withdraws the mirror, and is held back until it has drained.
 // The mirror stays withdrawn until its next check shows what came of that.
 pub fn Fleet.take_chores(edit self, index: Int, now: Moment, tick: MonotonicTime) -> List<Chore> {
+  claim every chore in result {
+    if chore.action is :unseal {
+      @mirrors[index].withdrawn.has(chore.id.province)
+        and @is_drained(chore.id.province, index, tick)
+    }
+  }
+
   @mirrors[index].withdrawn.clear()
 
   var chores = List<Chore>()
@@ -190,10 +197,14 @@ pub fn Fleet.needs_draft(self) -> Bool { @has_news }
 
 // Brings the table up to date. The caller saves it and calls `record_saved` before the next draft.
 pub fn Fleet.draft_table(edit self, now: Moment) -> Table {
+  claim identical(result, @routes) and result.is_backed_by(@mirrors)
+
   // A province that's no longer in the config keeps its edition, and has no mirrors.
-  for name in @routes.provinces.keys() { @routes.relist(name, @routes.edition(name), []) }
+  @routes.unlist_all()
 
   for province in @event.provinces {
+    invariant @routes.is_backed_by(@mirrors)
+
     edition = @goal(province).edition_to_list(@editions(province.name), @mirrors, now)
     @routes.relist(province.name, edition, @mirrors)
   }

@@ -46,6 +46,11 @@ type Link { index: Int, name: Str, api: read MirrorApi, timing: Timing }
 
 // Runs until it's canceled. `apis` has a client for each of the config's mirrors.
 pub fn run(event: Config, apis: [MirrorApi], results: Path, state: StateFolder, timing: Timing) {
+  // No mirror is asked to unseal a file until the clock has reached the announced time.
+  claim before MirrorApi.unseal(_, _, _) {
+    any Clock.now returned now { now >= event.opens_at }
+  }
+
   routes = state.load_table()
   catalog = state.load_files(event.provinces, routes)
 
@@ -92,6 +97,11 @@ fn keep_planning(interval: Duration) {
 }
 
 fn keep_publishing(state: StateFolder) {
+  // Only the latest draft is saved, so an older edition can't be written over a newer one.
+  claim before StateFolder.save_table(_, saved) {
+    last Shared.draft_table returned latest and identical(saved, latest)
+  }
+
   var log = News(), on_disk: Table? = none
   wait_for_first_checks()
   while not tasks.is_canceled() {

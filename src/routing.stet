@@ -25,22 +25,44 @@ pub fn Table.lists(self, province: Str, mirror_name: Str) -> Bool {
   @provinces.get(province) is some(route) and route.mirrors.any(entry => entry.name == mirror_name)
 }
 
+// Every listed mirror had its province's edition open and sound at its latest check, and isn't
+// known to have restarted since.
+pub spec fn Table.is_backed_by(self, mirrors: [Mirror]) -> Bool {
+  every province, route in @provinces {
+    every entry in route.mirrors {
+      any mirror in mirrors { backs(mirror, entry, province, route.edition) }
+    }
+  }
+}
+
+spec fn backs(mirror: Mirror, entry: Entry, province: Str, edition: Int) -> Bool {
+  mirror.name == entry.name
+    and mirror.url == entry.url
+    and mirror.checked_boot == entry.boot
+    and not mirror.withdrawn.has(province)
+    and any held in mirror.copies {
+      held.id.province == province
+        and held.id.edition == edition
+        and held.is_open
+        and held.health is :sound
+    }
+}
+
+pub fn Table.unlist_all(edit self) {
+  claim every _, route in @provinces { route.mirrors.is_empty() }
+
+  for _, edit route in @provinces { route.mirrors.clear() }
+}
+
 // Lists the mirrors that are fit to serve this edition, in place of those that were listed.
 pub fn Table.relist(edit self, province: Str, edition: Size, mirrors: [Mirror]) {
   proved require edition >= @edition(province)
   claim @provinces.get(province) is some(route) and route.edition == edition
+  claim if (old self).is_backed_by(mirrors) { @is_backed_by(mirrors) }
 
-  // Every listed mirror had this very edition open and sound at its latest check, and isn't known
-  // to have restarted since.
-  claim every entry in @provinces[province].mirrors {
-    any mirror in mirrors {
-      mirror.name == entry.name
-        and mirror.url == entry.url
-        and mirror.checked_boot == entry.boot
-        and any held in mirror.copies {
-          held.id == FileId { province, edition } and held.is_open and held.health is :sound
-        }
-    }
+  // No fit mirror is left out.
+  claim every mirror in mirrors {
+    if mirror.serves(FileId { province, edition }) { @lists(province, mirror.name) }
   }
 
   @provinces[province] = Route { edition, mirrors: entries(FileId { province, edition }, mirrors) }
