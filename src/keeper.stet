@@ -190,7 +190,7 @@ fn Link.check(self, edit log: News) -> Text {
 
   found = checks.check_copies(@api, visit, Shared.files())
   Shared.record_check(@index, visit.boot, found, began)
-  if found.first_where(held => held.health is not :sound) is some(unsound) {
+  if found.first_where(held => held.health is :damaged | :failing) is some(unsound) {
     log.report(@name, "is up, but its {unsound.id} is {unsound.health}")
   } else {
     log.report(@name, "is up, with boot id {visit.boot}")
