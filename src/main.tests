@@ -156,6 +156,16 @@ test "a mirror that's up but keeps no uploads is replaced" {
   })
 }
 
+test "a mirror that reports an absurd list of copies is unlisted, and harms no other" {
+  held = `{"province":"hue","edition":9,"sha256":"","bytes":1099511627776,"is_open":false}`
+  body = `{"boot":"b","ticket":"t","copies":[` + (held + ",").repeat(70_000) + held + "]\}"
+  with_open_results(process => {
+    set_peer_behavior("d", Behavior { body })
+    watch(2.5s)
+    expect listing("hue") == "1: a c" and process.exit_code() is none
+  })
+}
+
 // ## Corrections
 
 test "a correction reaches every mirror, and the province is never without one" {

@@ -32,8 +32,12 @@ pub fn MirrorApi.new(url: Url, take auth: web.Auth?, timeout: Duration) -> Mirro
   }
 }
 
+// This has room for thousands of copies, and keeps one broken mirror from swamping the keeper.
+const max_visit_bytes = 1 << 20
+
 pub fn MirrorApi.begin_visit(self) -> Visit {
-  @keeper.post("/visits", :empty, :repeatable).parse_json<Visit>()
+  call = web.Request { method: "POST", effect: :repeatable, max_body: max_visit_bytes }
+  @keeper.request("/visits", call).parse_json<Visit>()
 }
 
 // An open copy is asked just as the public would ask it. Returns none if the mirror is up, but
