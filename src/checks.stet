@@ -15,10 +15,17 @@ pub type Health =
 
 pub data CheckedCopy { id: FileId, bytes: CopyBytes, is_open: Bool, health: Health }
 
-// Fails if the mirror stops answering, or restarts along the way.
-pub fn check_copies(api: MirrorApi, visit: Visit, files: Catalog) -> List<CheckedCopy> {
+// Fails if the mirror stops answering, or restarts along the way. So that damage isn't forgotten
+// then, it's also passed to `on_damage` as soon as it's found.
+pub fn check_copies(
+  api: MirrorApi,
+  visit: Visit,
+  files: Catalog,
+  on_damage: concurrent fn(FileId),
+) -> List<CheckedCopy> {
   tasks.map(visit.copies, max_tasks: lookups_at_once, held => {
     health = check_copy(api, visit.boot, held, files)
+    if health is :damaged { on_damage(held.id()) }
     CheckedCopy { id: held.id(), bytes: held.bytes, is_open: held.is_open, health }
   })
 }

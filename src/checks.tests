@@ -14,7 +14,7 @@ fn health_of(held: HeldCopy, status: u16, body: Str, path: Str = "results/hue/7"
   http.by_url["https://a.example/{path}"] = web.reply(status, body)
   visit = Visit { boot: "b1", ticket: "t", copies: [held] }
   with Http = edit http {
-    check_copies(MirrorApi("https://a.example", none, 1s), visit, files)[0].health
+    check_copies(MirrorApi("https://a.example", none, 1s), visit, files, _ => {})[0].health
   }
 }
 

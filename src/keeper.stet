@@ -32,6 +32,7 @@ shared port Shared = Fleet {
   has_tried_all,
   record_boot,
   record_silence,
+  record_damage,
   record_check,
   record_attempt,
   take_chores,
@@ -188,7 +189,7 @@ fn Link.check(self, edit log: News) -> Text {
   Shared.record_boot(@index, visit.boot)
   heard_from_mirror.wake_all()
 
-  found = checks.check_copies(@api, visit, Shared.files())
+  found = checks.check_copies(@api, visit, Shared.files(), id => Shared.record_damage(@index, id))
   Shared.record_check(@index, visit.boot, found, began)
   if found.first_where(held => held.health is :damaged | :failing) is some(unsound) {
     log.report(@name, "is up, but its {unsound.id} is {unsound.health}")

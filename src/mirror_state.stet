@@ -33,6 +33,8 @@ pub type Mirror {
 type Troubles {
   silent_since: MonotonicTime? = none,
   failing_since: Map<FileId, MonotonicTime> = Map(),
+  // The copies that were found damaged since the last check that ran to its end.
+  newly_damaged: Set<FileId> = Set(),
   // When each chore ended, until a later check shows whether it worked. Its reply may be lost.
   attempts: Map<Chore, MonotonicTime> = Map(),
   setbacks: Map<Text, Int> = Map(),
@@ -105,6 +107,8 @@ pub fn Mirror.record_silence(edit self, now: MonotonicTime) {
   if @troubles.silent_since is none { @troubles.silent_since = now }
 }
 
+pub fn Mirror.record_damage(edit self, id: FileId) { @troubles.newly_damaged.add(id) }
+
 pub fn Mirror.record_attempt(edit self, chore: Chore, ended: MonotonicTime) {
   @troubles.attempts[chore] = ended
 }
@@ -126,6 +130,7 @@ pub fn Mirror.record_check(edit self, boot: Str, found: [CheckedCopy], began: Mo
   }
 
   @troubles.update_bench(set_back, began, @patience)
+  @troubles.newly_damaged.clear()
   @checked_boot = boot
   @copies = judged
 }
@@ -136,7 +141,9 @@ pub fn Mirror.has_damaged(self, id: FileId) -> Bool {
 
 // A copy stays damaged until it's gone, since the next samples may well miss the bad row.
 fn Mirror.is_written_off(self, id: FileId, now: MonotonicTime) -> Bool {
-  @has_damaged(id) or (@troubles.failing_since.get(id) is some(since) and now - since >= @patience)
+  @has_damaged(id)
+    or @troubles.newly_damaged.has(id)
+    or (@troubles.failing_since.get(id) is some(since) and now - since >= @patience)
 }
 
 fn Troubles.time_failures(edit self, found: [CheckedCopy], now: MonotonicTime) {

@@ -31,6 +31,14 @@ test "lucky samples don't redeem a damaged copy, but a fresh upload does" {
   expect mirror.can_unseal(hue(1))
 }
 
+test "damage counts even if the check that found it broke off" {
+  var mirror = holding([open_copy(1)])
+  mirror.record_damage(hue(1))
+  mirror.record_silence(at(1s))
+  mirror.record_check("first", [open_copy(1)], at(2s))
+  expect not mirror.serves(hue(1))
+}
+
 test "a copy that keeps failing is written off" {
   var mirror = holding([open_copy(1, :failing)])
   mirror.record_check("first", [open_copy(1, :failing)], at(29s))
