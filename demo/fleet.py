@@ -11,6 +11,7 @@ import random
 import secrets
 import threading
 import time
+from contextlib import suppress
 from datetime import datetime, timedelta, timezone
 from http.server import BaseHTTPRequestHandler, ThreadingHTTPServer
 from pathlib import Path
@@ -109,6 +110,10 @@ class Handler(BaseHTTPRequestHandler):
         self.wfile.write(text)
 
     do_GET = do_POST = do_PUT = do_DELETE = serve
+
+    def handle(self):
+        with suppress(ConnectionError):  # A keeper that stops hangs up.
+            super().handle()
 
     def log_message(self, *_):
         pass
