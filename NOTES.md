@@ -1,7 +1,7 @@
 # Notes
 
 ## Open questions
-- SPEC.md gives no protocol for the mirrors and no format for the files, so both are made up here. Do real mirrors have to be matched?
+- SPEC.md gives no protocol for the mirrors and no format for the files, so both are made up, in PROTOCOL.md and README.md. Do real mirrors have to be matched?
 - The keeper can only learn of a restart at its next call to that mirror, and the table still lists the mirror until then. Each entry has the boot id that was checked, so that a reader can close that gap. Is that enough?
 - A keeper that stops leaves its last table in place, since an empty one would take the results offline. Should it be emptied?
 
@@ -11,5 +11,21 @@
 3. A province's edition number never goes down, even across a crash.
 4. A restarted mirror stays unlisted until it has been checked again.
 5. A province doesn't open until enough copies of it are ready.
-6. Nobody is sent to a copy that gave a wrong answer.
+6. A copy that a check finds wrong is unlisted.
 7. A lost copy is replaced, as long as some mirror has room for it.
+
+## Other rules
+- A check compares each copy's SHA-256 and three random rows with the keeper's file. A whole check gets five times `--timeout`.
+- A copy that was found wrong stays unlisted until it's uploaded again. A keeper that restarts before removing it has to find the fault again.
+- A copy whose lookups get status 500 is unlisted, and is uploaded again if that lasts for `--replace-after`.
+- One failed check unlists a mirror. Its provinces move only when every check has failed for `--replace-after`, and don't move back.
+- After three failed chores or damaged copies for one province, a mirror loses that province for at least `--replace-after`.
+- A surplus copy stays listed until the assigned mirrors, spares included, all serve the newest edition. Copies aren't moved just to even out the load.
+- A mirror sets aside twice a file's size, so that a correction fits beside it. A file that too few mirrors are large enough for is refused.
+- The first file that's accepted under an edition number stays that edition. To undo a correction, put in a higher one.
+- Only the newest edition is opened, so a correction that comes just before the announced time holds its province back until it's uploaded.
+- A correction waits for as many ready copies as an opening does. While it switches over, about half of the mirrors stay listed, or as many as the province needs if that's fewer. A province with a single copy has none for about `--drain`.
+- What a mirror serves isn't changed until it has been out of the saved table for `--drain`. While the table can't be saved, it goes stale, the log says so, and the mirrors in it are left alone.
+- A keeper that starts leaves the old table in place until it has tried every mirror once.
+- A copy that's found open before the announced time is removed. A province that has opened stays listed, even if the clock or `opens_at` is changed.
+- Copies of a province that isn't in fleet.json, or of a later edition than the keeper has, are left alone. A province that leaves fleet.json keeps its edition in the table, with no mirrors.
