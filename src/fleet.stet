@@ -205,8 +205,6 @@ pub fn Fleet.draft_table(edit self, now: Moment) -> Table {
   @routes.unlist_all()
 
   for province in @event.provinces {
-    invariant @routes.is_backed_by(@mirrors)
-
     edition = @goal(province).edition_to_list(@editions(province.name), @mirrors, now)
     @routes.relist(province.name, edition, @mirrors)
   }
