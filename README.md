@@ -48,10 +48,9 @@ The keeper learns of a restart at its next call to that mirror. To cover the tim
 
 ## What's proved
 - No mirror is asked to unseal a file until the keeper's clock has reached the announced time.
-- Every mirror in a new table had that province's one edition open and sound at its latest check. One that has since shown a new boot id, or failed a check, is left out until it passes another. The checks themselves are only tested.
+- Every mirror in a new table had that province's one edition open and sound at its latest check. One that has since shown a new boot id, or failed a check, is left out until it passes another. Making the checks and passing on their outcome is only tested.
 - While the keeper runs, an edition number never goes down. Keeping it across a crash is only tested.
-- A province is first listed only when it's due, and as many mirrors serve it as it needs.
-- A mirror is withdrawn before it's told to switch editions. Its wait for the table's readers is only tested.
+- The keeper decides to open a province only when it's due and enough mirrors serve it, and to unseal a copy only on a mirror that it has withdrawn. Acting on those decisions is only tested.
 
 ## What's only tested
 Everything else: reading files, placement, repairs, removals, and that a correction finishes. The real `main` runs against fake mirrors through kills, power cuts, a full disk, late calls and random mishaps, while its table is compared with what the mirrors serve. test/results_day.py runs the built program on 1.2 million candidates.
