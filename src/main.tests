@@ -4,7 +4,7 @@ import server/scenarios {
   wait, write_file,
 }
 import ./fake_mirrors { FakeMirror }
-import ./scene { World, listing, watch }
+import ./scene { Shape, World, listed_mirrors, listing, watch }
 
 with scenarios, Peers = World {}
 
@@ -42,15 +42,24 @@ test "a config with a mistake is refused" {
 
 const arguments = "exam --replace-after 5s"
 
-fn with_keeper(opens_in: Duration, story: fn(HostProcess)) {
+// Starts a keeper that has no files yet.
+fn with_fleet(shape: Shape, opens_in: Duration, story: fn(HostProcess)) {
   scenarios.run(main, autostart: false, settings: ["MIRROR_TOKEN=placeholder"], () => {
-    scene.set_up(opens_in)
+    scene.set_up(shape, opens_in)
     story(start_command(arguments))
   })
 }
 
+fn with_keeper(opens_in: Duration, shape: Shape, story: fn(HostProcess)) {
+  with_fleet(shape, opens_in, process => {
+    scene.drop_in("hue", 1)
+    scene.drop_in("son-la", 1)
+    story(process)
+  })
+}
+
 test "files are uploaded sealed, and open at the announced time" {
-  with_keeper(10s, process => {
+  with_keeper(10s, :usual, process => {
     watch(9.9s)
     expect listing("hue") == "0: " and Peers.mirrors.values().sum(one => one.uploads) == 6
 
@@ -64,7 +73,7 @@ test "files are uploaded sealed, and open at the announced time" {
 
 // Starts when both provinces are open: hue on a, c and d, and son-la on a, b and c.
 fn with_open_results(story: fn(HostProcess)) {
-  with_keeper(0s, process => {
+  with_keeper(0s, :usual, process => {
     watch(5s)
     expect listing("hue") == "1: a c d" and listing("son-la") == "1: a b c"
     story(process)
@@ -72,7 +81,7 @@ fn with_open_results(story: fn(HostProcess)) {
 }
 
 test "a clock that's set back holds the opening back too" {
-  with_keeper(10s, _ => {
+  with_keeper(10s, :usual, _ => {
     watch(9s)
     move_clock(-5s)
     watch(5s)
@@ -83,7 +92,7 @@ test "a clock that's set back holds the opening back too" {
 }
 
 test "a province stays sealed past the hour until it has enough copies" {
-  with_keeper(0s, _ => {
+  with_keeper(0s, :usual, _ => {
     for name in ["b", "c", "d"] { set_peer(name, :down) }
     watch(15s)
     expect listing("hue") == "0: " and Peers.mirrors["a"].open_edition("hue") is none
@@ -149,7 +158,7 @@ test "a lost mirror's copies move, and are cleared from it when it returns" {
 
 test "a mirror that's up but keeps no uploads is replaced" {
   status = each(507, 200)
-  with_keeper(0s, _ => {
+  with_keeper(0s, :usual, _ => {
     set_peer_behavior("d", Behavior { path: "/copies", response: :status(status) })
     watch(15s)
     expect listing("hue") == "1: a b c"
@@ -226,6 +235,51 @@ test "an unseal that arrives late can't change a mirror that's listed again" {
   })
 }
 
+// ## Fleets of other shapes
+
+test "in any fleet, a province opens with its last needed mirror, and no sooner" {
+  shape = each(Shape.all.filter(one => one is not :cramped))
+  with_keeper(0s, shape, _ => {
+    missing = scene.mirror_names[shape.hue - 1..]
+    for name in missing { set_peer(name, :down) }
+    watch(12s)
+    expect listing("hue") == "0: "
+    expect Peers.mirrors.all((_, mirror) => mirror.open_edition("hue") is none)
+
+    set_peer(missing[0], :ok)
+    watch(8s)
+    expect listing("hue") == "1: " + scene.mirror_names[..shape.hue].join(" ")
+  })
+}
+
+test "in any fleet, a correction is finished while enough mirrors, or half, keep serving" {
+  shape = each(Shape.all)
+  with_keeper(0s, shape, _ => {
+    watch(6s)
+    expect_fully_served(1)
+
+    scene.drop_in("hue", 2)
+    for _ in 0..150 {
+      watch(100ms)
+      expect listed_mirrors("hue").size >= min(shape.hue, shape.full_strength("hue") / 2)
+    }
+
+    expect_fully_served(2)
+  })
+}
+
+test "in any fleet with a mirror to spare, a lost mirror's copy is replaced" {
+  shape: Shape = each(:single, :single_with_spare, :no_spares)
+  with_keeper(0s, shape, _ => {
+    watch(6s)
+    lost = listed_mirrors("hue")[0]
+    set_peer(lost, :down)
+    watch(15s)
+    expect not listed_mirrors("hue").has(lost)
+    expect_fully_served(1)
+  })
+}
+
 // ## The keeper's own failures
 
 test "restarting the keeper neither empties the table nor moves a file" {
@@ -285,7 +339,7 @@ test "a keeper with damaged state refuses to start" {
 
 test "whatever fails around the opening, it isn't early, and it happens" {
   set_time_limit(120s)
-  with_keeper(4s, process => {
+  with_keeper(4s, :usual, process => {
     simulate(() => watch(5s))
     _ = restart(process)
     watch(25s)
@@ -308,7 +362,7 @@ fn expect_fully_served(edition: Int) {
   routes = scene.saved_table()
   expect routes.edition("hue") == edition and routes.edition("son-la") == 1
   for province, route in routes.provinces {
-    expect route.mirrors.size == 3
+    expect route.mirrors.size == Peers.shape.full_strength(province)
     for entry in route.mirrors {
       mirror = Peers.mirrors[entry.name]
       expect entry.boot == mirror.boot()
@@ -324,7 +378,16 @@ type Story = List<(Event, u8)> where it.size <= 16
 
 test "the rules hold through any run of mishaps, and the fleet recovers" (story: Story) {
   set_time_limit(120s)
-  with_keeper(6s, first => {
+  live_through(story, :usual)
+}
+
+test "they hold in a fleet of any shape" (story: Story, shape: Shape) {
+  set_time_limit(120s)
+  live_through(story, shape)
+}
+
+fn live_through(story: Story, shape: Shape) {
+  with_keeper(6s, shape, first => {
     var process = first, edition = 1
     for (event, pause) in story {
       match event {

@@ -10,7 +10,29 @@ with scenarios, Peers = World {}
 
 pub const mirror_names: List<Text> = ["a", "b", "c", "d"]
 
+// The fleets that the tests use. `hue` and `son_la` are the copies that each needs to open.
+pub table Shape     | hue: Int | son_la: Int | spares: Int | space_bytes: Size {
+  usual             | 2        | 2           | 1           | 999
+  single            | 1        | 1           | 0           | 999
+  single_with_spare | 1        | 1           | 1           | 999
+  no_spares         | 2        | 2           | 0           | 999
+  busy              | 3        | 1           | 1           | 999
+  everywhere        | 4        | 3           | 0           | 999
+  // Each mirror has room for just one province, so no spare fits.
+  cramped           | 2        | 2           | 1           | 140
+}
+
+pub fn Shape.needed(self, province: Str) -> Int {
+  if province == "hue" { @hue } else { @son_la }
+}
+
+// How many mirrors the province has when all is well.
+pub fn Shape.full_strength(self, province: Str) -> Int {
+  @needed(province) + if self is :cramped { 0 } else { @spares }
+}
+
 pub shared data World {
+  shape: Shape = :usual,
   opens_at: Moment = Moment.epoch(),
   mirrors: Map<Text, FakeMirror> = Map(),
   highest_listed: Map<Text, Int> = Map(),
@@ -21,26 +43,38 @@ pub World is Peers {
     if request.route is ["POST", "copies", ..] { expect request.at >= @opens_at }
     is_public = request.route is ["GET", "results", ..]
     expect is_public == (request.header("authorization") != "Bearer placeholder")
-    @mirrors[request.peer].respond(request)
+
+    response = @mirrors[request.peer].respond(request)
+    expect @mirrors[request.peer].copies.sum(one => Int(one.held.bytes)) <= @shape.space_bytes
+    response
   }
 }
 
-// Each province needs two mirrors, and gets a third as a spare.
-pub fn set_up(opens_in: Duration) {
+// The demand for hue decides how many copies it needs, and `min_copies` does for son-la.
+pub fn set_up(shape: Shape, opens_in: Duration) {
+  Peers.shape = shape
   Peers.opens_at = Clock.now() + opens_in
   for name in mirror_names { Peers.mirrors[name] = FakeMirror {} }
   mirrors = mirror_names.map(name => {
-    json.object().put("name", name).put("url", peer_address(name)).put("space_bytes", 999).finish()
+    json.object()
+      .put("name", name)
+      .put("url", peer_address(name))
+      .put("space_bytes", shape.space_bytes)
+      .finish()
+  })
+
+  provinces = [("hue", 100 * shape.hue), ("son-la", 9)].map(((name, demand)) => {
+    json.object().put("name", name).put("demand", demand).finish()
   })
 
   event = json.object()
     .put("opens_at", Peers.opens_at)
     .put("demand_per_copy", 100)
-    .raw_list("provinces", [`{"name": "hue", "demand": 200}`, `{"name": "son-la", "demand": 9}`])
+    .put("min_copies", shape.son_la)
+    .put("spare_copies", shape.spares)
+    .raw_list("provinces", provinces)
     .raw_list("mirrors", mirrors)
   write_file("exam/fleet.json", event.finish())
-  drop_in("hue", 1)
-  drop_in("son-la", 1)
 }
 
 pub fn drop_in(province: Str, edition: Int) {
@@ -53,11 +87,14 @@ pub fn saved_table() -> Table {
   json.try_decode<Table>(text) else panic("the table is damaged")
 }
 
+pub fn listed_mirrors(province: Str) -> List<Text> {
+  routes = saved_table()
+  mirror_names.filter(name => routes.lists(province, name))
+}
+
 // The province's edition and then its mirrors, as in "1: a b c".
 pub fn listing(province: Str) -> Text {
-  routes = saved_table()
-  names = mirror_names.filter(name => routes.lists(province, name))
-  "{routes.edition(province)}: {names.join(" ")}"
+  "{saved_table().edition(province)}: {listed_mirrors(province).join(" ")}"
 }
 
 pub fn check_table() {
