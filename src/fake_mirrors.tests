@@ -5,7 +5,12 @@ import sha256
 import server/scenarios { FakeResponse, PeerRequest }
 import ./mirror_api { Answer, HeldCopy, Visit }
 
-pub data FakeCopy { held: HeldCopy, content: Text }
+pub data FakeCopy {
+  held: HeldCopy,
+  content: Text,
+  // How many public lookups it has answered under each boot id.
+  lookups: Map<Text, Int> = Map(),
+}
 
 pub data FakeMirror {
   boots: Int = 1,
@@ -18,10 +23,16 @@ pub fn FakeMirror.boot(self) -> Text { "boot-{@boots}" }
 
 fn FakeMirror.ticket(self) -> Text { "{@boots}-{@visits}" }
 
-pub fn FakeMirror.open_edition(self, province: Str) -> Int? {
-  found = try @copies.first_where(one => one.held.province == province and one.held.is_open)
-  Int(found.held.edition)
+pub fn FakeMirror.open_copy(self, province: Str) -> read FakeCopy? {
+  @copies.first_where(one => one.held.province == province and one.held.is_open)
 }
+
+pub fn FakeMirror.open_edition(self, province: Str) -> Int? {
+  Int((try @open_copy(province)).held.edition)
+}
+
+// Whether its answers are those of the file that `scene.drop_in` wrote.
+pub fn FakeCopy.is_intact(self) -> Bool { @content.contains("{@held.province},{@held.edition}.25") }
 
 fn FakeCopy.is_of(self, province: Str, edition: Int?) -> Bool {
   @held.province == province and edition == Int(@held.edition)
@@ -43,7 +54,7 @@ pub fn FakeMirror.respond(edit self, request: PeerRequest) -> FakeResponse {
       FakeResponse {}
     }
     ["GET", "copies", province, edition, number] => @look_up(province, edition.to_int(), number)
-    ["GET", "results", province, number] => @look_up(province, @open_edition(province), number)
+    ["GET", "results", province, number] => @look_up_in_public(province, number)
     else => FakeResponse { status: 409 }
   }
 }
@@ -74,6 +85,15 @@ fn FakeMirror.unseal(edit self, province: Str, edition: Int?) -> FakeResponse {
   }
 
   FakeResponse {}
+}
+
+fn FakeMirror.look_up_in_public(edit self, province: Str, candidate: Str) -> FakeResponse {
+  (boot, edition) = (@boot(), @open_edition(province))
+  for edit one in @copies {
+    if one.is_of(province, edition) and one.is_intact() { one.lookups.increment(boot) }
+  }
+
+  @look_up(province, edition, candidate)
 }
 
 fn FakeMirror.look_up(self, province: Str, edition: Int?, candidate: Str) -> FakeResponse {

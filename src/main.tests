@@ -4,6 +4,7 @@ import server/scenarios {
   wait, write_file,
 }
 import ./fake_mirrors { FakeMirror }
+import ./mishaps { Event, Mishap, Ordeal }
 import ./scene { Shape, World, listed_mirrors, listing, watch }
 
 with scenarios, Peers = World {}
@@ -371,9 +372,6 @@ fn expect_fully_served(edition: Int) {
   }
 }
 
-type Victim = a | b | c | d
-type Mishap = restarts | is_wiped | rots | goes_down | stalls | is_flaky | recovers
-type Event = mirror(Victim, Mishap) | correction | keeper_killed
 type Story = List<(Event, u8)> where it.size <= 16
 
 test "the rules hold through any run of mishaps, and the fleet recovers" (story: Story) {
@@ -386,38 +384,33 @@ test "they hold in a fleet of any shape" (story: Story, shape: Shape) {
   live_through(story, shape)
 }
 
+test "a listed mirror that restarts or goes wrong is unlisted in time, and comes back" {
+  mishap: Mishap = each(:restarts, :is_wiped, :rots, :gives_wrong_marks)
+  lead_up: Event = each(:correction, :keeper_killed, :mirror(:a, :is_slow), :mirror(:a, :is_flaky))
+  live_through([(:mirror(:a, :recovers), 250), (lead_up, 50), (:mirror(:a, mishap), 250)], :usual)
+}
+
 fn live_through(story: Story, shape: Shape) {
   with_keeper(6s, shape, first => {
-    var process = first, edition = 1
+    var process = first, edition = 1, ordeal = Ordeal()
     for (event, pause) in story {
       match event {
-        :mirror(victim, mishap) => befall(victim.name, mishap)
+        :mirror(victim, mishap) => ordeal.befall(victim.name, mishap)
         :correction => {
           edition += 1
           scene.drop_in("hue", edition)
         }
-        :keeper_killed => process = restart(process)
+        :keeper_killed => {
+          process = restart(process)
+          ordeal.note_new_keeper()
+        }
       }
 
-      watch(30ms * Int(pause))
+      ordeal.watch(30ms * Int(pause))
     }
 
-    for name in scene.mirror_names { befall(name, :recovers) }
-    watch(45s)
+    for name in scene.mirror_names { ordeal.befall(name, :recovers) }
+    ordeal.watch(45s)
     expect_fully_served(edition)
   })
-}
-
-fn befall(name: Str, mishap: Mishap) {
-  match mishap {
-    :restarts => Peers.mirrors[name].boots += 1
-    :is_wiped => Peers.mirrors[name] = FakeMirror { boots: Peers.mirrors[name].boots + 1 }
-    :rots => for index in 0..Peers.mirrors[name].copies.size {
-      Peers.mirrors[name].copies[index].content = ""
-    }
-    :goes_down => set_peer(name, :down, optional: true)
-    :stalls => set_peer(name, :stall, optional: true)
-    :is_flaky => set_peer(name, :flaky(30), optional: true)
-    :recovers => set_peer(name, :ok, optional: true)
-  }
 }

@@ -9,6 +9,7 @@ import ./routing { Table }
 with scenarios, Peers = World {}
 
 pub const mirror_names: List<Text> = ["a", "b", "c", "d"]
+const default_drain = 2s
 
 // The fleets that the tests use. `hue` and `son_la` are the copies that each needs to open.
 pub table Shape     | hue: Int | son_la: Int | spares: Int | space_bytes: Size {
@@ -36,6 +37,8 @@ pub shared data World {
   opens_at: Moment = Moment.epoch(),
   mirrors: Map<Text, FakeMirror> = Map(),
   highest_listed: Map<Text, Int> = Map(),
+  // When each mirror and province were last seen together in the table.
+  last_listed: Map<(Text, Text), Moment> = Map(),
 }
 
 pub World is Peers {
@@ -44,8 +47,18 @@ pub World is Peers {
     is_public = request.route is ["GET", "results", ..]
     expect is_public == (request.header("authorization") != "Bearer placeholder")
 
+    earlier = @mirrors[request.peer]
     response = @mirrors[request.peer].respond(request)
-    expect @mirrors[request.peer].copies.sum(one => Int(one.held.bytes)) <= @shape.space_bytes
+    mirror = @mirrors[request.peer]
+    expect mirror.copies.sum(one => Int(one.held.bytes)) <= @shape.space_bytes
+
+    // What the public gets from a mirror changes only after the table's readers have left it.
+    for (name, province), seen in @last_listed {
+      if name == request.peer and mirror.open_edition(province) != earlier.open_edition(province) {
+        expect request.at - seen >= default_drain
+      }
+    }
+
     response
   }
 }
@@ -103,9 +116,13 @@ pub fn check_table() {
   for province, route in routes.provinces {
     Peers.highest_listed[province] = route.edition
     for entry in route.mirrors {
+      Peers.last_listed[(entry.name, province)] = Clock.now()
+
       // The keeper may not have heard of a restart yet, but then the entry has the old boot id.
       mirror = Peers.mirrors[entry.name]
-      expect entry.boot != mirror.boot() or mirror.open_edition(province) == Int(route.edition)
+      if entry.boot != mirror.boot() { continue }
+      expect mirror.open_edition(province) == Int(route.edition)
+      expect mirror.open_copy(province) is some(one) and (one.lookups.get(entry.boot) else 0) >= 3
     }
   }
 }
