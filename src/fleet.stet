@@ -145,7 +145,10 @@ pub fn Fleet.record_silence(edit self, index: Int, now: MonotonicTime) {
   @has_news = true
 }
 
-pub fn Fleet.record_damage(edit self, index: Int, id: FileId) { @mirrors[index].record_damage(id) }
+pub fn Fleet.record_damage(edit self, index: Int, id: FileId) {
+  @mirrors[index].record_damage(id)
+  @has_news = true
+}
 
 pub fn Fleet.record_check(
   edit self,

@@ -189,7 +189,11 @@ fn Link.check(self, edit log: News) -> Text {
   Shared.record_boot(@index, visit.boot)
   heard_from_mirror.wake_all()
 
-  found = checks.check_copies(@api, visit, Shared.files(), id => Shared.record_damage(@index, id))
+  found = checks.check_copies(@api, visit, Shared.files(), id => {
+    Shared.record_damage(@index, id)
+    heard_from_mirror.wake_all()
+  })
+
   Shared.record_check(@index, visit.boot, found, began)
   if found.first_where(held => held.health is :damaged | :failing) is some(unsound) {
     log.report(@name, "is up, but its {unsound.id} is {unsound.health}")

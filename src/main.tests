@@ -142,6 +142,18 @@ test "a copy that gives wrong answers is unlisted and replaced" {
   })
 }
 
+test "a wrong copy is unlisted at once, even if the rest of its mirror's check is slow" {
+  with_open_results(_ => {
+    for edit one in Peers.mirrors["a"].copies {
+      if one.held.province == "hue" { one.content = "" }
+    }
+
+    set_peer_behavior("a", Behavior { path: "/results/son-la", delay: 1.5s })
+    watch(1.2s)
+    expect listing("hue") == "1: c d" and listing("son-la") == "1: a b c"
+  })
+}
+
 test "a lost mirror's copies move, and are cleared from it when it returns" {
   failure: scenarios.PeerResponse = each(:down, :stall, :status(503))
   with_open_results(_ => {

@@ -19,6 +19,8 @@ pub type Mirror {
   pub readonly checked_boot: Text? = none,
   // What it held at the last check that it passed.
   pub readonly copies: List<CheckedCopy> = [],
+  // The copies that were found damaged since the last check that ran to its end.
+  pub readonly newly_damaged: Set<FileId> = Set(),
   // The provinces that it should hold.
   pub assigned: List<Text> = [],
   // The provinces that it mustn't be listed for, because its open copy is about to change.
@@ -33,8 +35,6 @@ pub type Mirror {
 type Troubles {
   silent_since: MonotonicTime? = none,
   failing_since: Map<FileId, MonotonicTime> = Map(),
-  // The copies that were found damaged since the last check that ran to its end.
-  newly_damaged: Set<FileId> = Set(),
   // When each chore ended, until a later check shows whether it worked. Its reply may be lost.
   attempts: Map<Chore, MonotonicTime> = Map(),
   setbacks: Map<Text, Int> = Map(),
@@ -59,12 +59,14 @@ pub fn Mirror.free_bytes(self) -> Int { @space_bytes - @copies.sum(held => Int(h
 pub fn Mirror.serves(self, id: FileId) -> Bool {
   @checked_boot is not none
     and not @withdrawn.has(id.province)
+    and not @newly_damaged.has(id)
     and @copies.any(held => held.id == id and held.is_open and held.health is :sound)
 }
 
 pub fn Mirror.can_unseal(self, id: FileId) -> Bool {
   @checked_boot is not none
     and not @is_benched(id.province)
+    and not @newly_damaged.has(id)
     and @copies.any(held => held.id == id and not held.is_open and held.health is :sound)
 }
 
@@ -107,7 +109,8 @@ pub fn Mirror.record_silence(edit self, now: MonotonicTime) {
   if @troubles.silent_since is none { @troubles.silent_since = now }
 }
 
-pub fn Mirror.record_damage(edit self, id: FileId) { @troubles.newly_damaged.add(id) }
+// The copy is distrusted at once, since the rest of the check may take a while.
+pub fn Mirror.record_damage(edit self, id: FileId) { @newly_damaged.add(id) }
 
 pub fn Mirror.record_attempt(edit self, chore: Chore, ended: MonotonicTime) {
   @troubles.attempts[chore] = ended
@@ -130,7 +133,7 @@ pub fn Mirror.record_check(edit self, boot: Str, found: [CheckedCopy], began: Mo
   }
 
   @troubles.update_bench(set_back, began, @patience)
-  @troubles.newly_damaged.clear()
+  @newly_damaged.clear()
   @checked_boot = boot
   @copies = judged
 }
@@ -142,7 +145,7 @@ pub fn Mirror.has_damaged(self, id: FileId) -> Bool {
 // A copy stays damaged until it's gone, since the next samples may well miss the bad row.
 fn Mirror.is_written_off(self, id: FileId, now: MonotonicTime) -> Bool {
   @has_damaged(id)
-    or @troubles.newly_damaged.has(id)
+    or @newly_damaged.has(id)
     or (@troubles.failing_since.get(id) is some(since) and now - since >= @patience)
 }
 

@@ -31,9 +31,12 @@ test "lucky samples don't redeem a damaged copy, but a fresh upload does" {
   expect mirror.can_unseal(hue(1))
 }
 
-test "damage counts even if the check that found it broke off" {
-  var mirror = holding([open_copy(1)])
+test "damage counts at once, and even if the check that found it broke off" {
+  var mirror = holding([open_copy(1), sealed_copy(2)])
   mirror.record_damage(hue(1))
+  mirror.record_damage(hue(2))
+  expect not mirror.is_ready(hue(1)) and not mirror.is_ready(hue(2))
+
   mirror.record_silence(at(1s))
   mirror.record_check("first", [open_copy(1)], at(2s))
   expect not mirror.serves(hue(1))
