@@ -117,7 +117,8 @@ fn Goal.is_unwanted(
   if held.id.province != @province { return false }
 
   edition = held.id.edition
-  is_outdated = edition < @listed or (not held.is_open and @listed < edition < @newest)
+  is_overtaken = @listed < edition < @newest or mirror.is_past(held.id)
+  is_outdated = edition < @listed or (not held.is_open and is_overtaken)
   is_leaking = held.is_open and @listed == 0 and now < @opens_at
   is_surplus = not mirror.assigned.has(@province) and @is_covered(mirrors)
   held.health is :damaged or is_outdated or is_leaking or is_surplus

@@ -27,6 +27,10 @@ test "damaged, outdated and leaking copies are removed" {
   expect goal(0, 1).first_chore([holding([open_copy(1)])], the_hour - 1s) == "remove 1"
 }
 
+test "a sealed copy that its mirror has gone past doesn't keep the next correction out" {
+  expect goal(1, 3).first_chore([holding([sealed_copy(1), open_copy(2)])]) == "remove 1"
+}
+
 test "nothing is removed because a clock went back, or the keeper is behind" {
   expect goal(1, 1).first_chore([holding([open_copy(1)])], the_hour - 1h) == "nothing"
   expect goal(0, 1).first_chore([holding([open_copy(2, :unrecognized)])]) == "nothing"
