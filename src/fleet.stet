@@ -76,12 +76,15 @@ pub fn Fleet.replan(edit self, now: MonotonicTime) -> List<Assignment> {
   })
 
   placement.place(needs, edit hosts)
-  for index, host in hosts { @mirrors[index].assigned = host.provinces }
+  for index, host in hosts {
+    @mirrors[index].assigned = host.provinces
+    @mirrors[index].evicted = host.evicted
+  }
 
   needs.map(need => {
     chosen = @mirrors.filter(mirror => mirror.assigned.has(need.province))
     names = chosen.map(mirror => mirror.name)
-    Assignment { province: need.province, mirrors: names, wanted: need.needed + need.spares }
+    Assignment { province: need.province, mirrors: names, wanted: need.wanted() }
   })
 }
 
@@ -103,6 +106,7 @@ fn holding(mirror: Mirror, goal: Goal, now: MonotonicTime) -> Holding {
   Holding {
     tie: tie(is_barred, mirror.assigned.has(goal.province), not copies.is_empty()),
     bytes: copies.sum(held => Int(held.bytes)),
+    is_ready: goal.can_count_on(mirror),
   }
 }
 
@@ -116,7 +120,7 @@ table tie(is_barred: Bool, is_assigned: Bool, has_copy: Bool) -> Tie {
 // The next file to send to this mirror. The busiest province's goes first.
 pub fn Fleet.next_upload(self, index: Int) -> (FileId, Frozen<ResultFile>)? {
   mirror = @mirrors[index]
-  if mirror.checked_boot is none { return none }
+  if mirror.checked_boot is none or mirror.is_making_room() { return none }
 
   sent = mirror.unconfirmed_uploads()
   free_bytes = mirror.free_bytes() - sent.filter_map(id => @bytes_of(id)).sum()

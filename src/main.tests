@@ -293,6 +293,22 @@ test "in any fleet with a mirror to spare, a lost mirror's copy is replaced" {
   })
 }
 
+test "in a cramped fleet, a late file takes the place of a spare that's in use" {
+  with_fleet(:cramped, 0s, _ => {
+    scene.drop_in("hue", 1)
+    watch(6s)
+    expect listing("hue") == "1: a b c"
+
+    scene.drop_in("son-la", 1)
+    for _ in 0..120 {
+      watch(100ms)
+      expect listed_mirrors("hue").size >= 2
+    }
+
+    expect_fully_served(1)
+  })
+}
+
 // ## The keeper's own failures
 
 test "restarting the keeper neither empties the table nor moves a file" {

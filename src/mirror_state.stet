@@ -23,6 +23,8 @@ pub type Mirror {
   pub readonly newly_damaged: Set<FileId> = Set(),
   // The provinces that it should hold.
   pub assigned: List<Text> = [],
+  // The provinces whose spare copies it has to give up, to make room for those that it's assigned.
+  pub evicted: List<Text> = [],
   // The provinces that it mustn't be listed for, because its open copy is about to change.
   pub withdrawn: Set<Text> = Set(),
   troubles: Troubles = Troubles {},
@@ -54,6 +56,8 @@ pub fn Mirror.has_open(self, id: FileId) -> Bool {
 }
 
 pub fn Mirror.free_bytes(self) -> Int { @space_bytes - @copies.sum(held => Int(held.bytes)) }
+
+pub fn Mirror.is_making_room(self) -> Bool { @copies.any(held => @evicted.has(held.id.province)) }
 
 // Whether it may be listed for this edition.
 pub fn Mirror.serves(self, id: FileId) -> Bool {

@@ -9,7 +9,9 @@ pub data Need {
   spares: Size,
 }
 
-fn Need.demand_per_mirror(self) -> Int { @demand.ceil_div(@needed + @spares) }
+pub fn Need.wanted(self) -> Int { @needed + @spares }
+
+fn Need.demand_per_mirror(self) -> Int { @demand.ceil_div(@wanted()) }
 
 // What a mirror has to do with a province so far. Earlier cases are preferred, so that files aren't
 // moved without a reason.
@@ -17,14 +19,17 @@ pub type Tie = assigned | holds_copy | unrelated | barred
 
 pub data Holding {
   tie: Tie = :unrelated,
-  bytes: Size = 0,  // what its copies of the province take up now
+  bytes: Size = 0,         // what its copies of the province take up now
+  is_ready: Bool = false,  // whether its copy counts toward those that the province needs
 }
 
 // A mirror, and the provinces that it has been given.
 pub type Host {
   pub readonly provinces: List<Text> = [],
+  // The provinces whose spare copies it has to give up, to make room for needed ones.
+  pub readonly evicted: List<Text> = [],
   holdings: Map<Text, Holding>,
-  // The copies that it holds use up space until they're removed, even if they aren't assigned.
+  // The copies that it holds use up space unless they're evicted, even if they aren't assigned.
   free_bytes: Int,
   demand: i128 = 0,
 }
@@ -37,11 +42,15 @@ fn Host.holding(self, need: Need) -> Holding { @holdings.get(need.province) else
 
 fn Host.extra_bytes(self, need: Need) -> Int { max(need.bytes - @holding(need).bytes, 0) }
 
-fn Host.can_take(self, need: Need) -> Bool {
-  @holding(need).tie is not :barred
-    and not @provinces.has(need.province)
-    and @extra_bytes(need) <= @free_bytes
+fn Host.used_bytes(self, need: Need) -> Int {
+  @holding(need).bytes + if @provinces.has(need.province) { @extra_bytes(need) } else { 0 }
 }
+
+fn Host.may_take(self, need: Need) -> Bool {
+  @holding(need).tie is not :barred and not @provinces.has(need.province)
+}
+
+fn Host.has_room_for(self, need: Need) -> Bool { @extra_bytes(need) <= @free_bytes }
 
 fn Host.assign(edit self, need: Need) {
   @free_bytes -= @extra_bytes(need)
@@ -49,8 +58,16 @@ fn Host.assign(edit self, need: Need) {
   @provinces.push(need.province)
 }
 
+fn Host.evict(edit self, need: Need) {
+  @free_bytes += @used_bytes(need)
+  if @provinces.has(need.province) { @demand -= need.demand_per_mirror() }
+  @provinces.retain(province => province != need.province)
+  @holdings[need.province] = Holding { tie: :barred }
+  @evicted.push(need.province)
+}
+
 // Gives each province as many of its mirrors as there's room for. The largest files go first, since
-// they're the hardest to fit, and no spare is placed until every needed copy has had its turn.
+// they're the hardest to fit. A needed copy that finds no free room takes the place of spares.
 pub fn place(needs: [Need], edit hosts: [Host]) {
   for edit host in hosts {
     for need in needs {
@@ -58,27 +75,82 @@ pub fn place(needs: [Need], edit hosts: [Host]) {
     }
   }
 
+  // The copies that stay get their room before any new one does.
   in_order = needs.sorted_by(need => (-need.bytes, -need.demand))
-  for with_spares in [false, true] {
-    // The assignments that stay get their room before any new one does.
-    for weakest_tie in [Tie.assigned, Tie.unrelated] {
-      for need in in_order {
-        copies = if with_spares { need.needed + need.spares } else { need.needed }
-        top_up(need, copies, weakest_tie, edit hosts)
-      }
-    }
+  for need in in_order { top_up(need, need.needed, :assigned, edit hosts) }
+  for need in in_order { top_up(need, need.needed, :holds_copy, edit hosts) }
+  for need in in_order { top_up(need, need.wanted(), :holds_copy, edit hosts) }
+
+  for need in in_order {
+    top_up(need, need.needed, :unrelated, edit hosts)
+    displace_spares(need, needs, edit hosts)
   }
+
+  for need in in_order { evict_squeezed_spares(need, edit hosts) }
+  for need in in_order { top_up(need, need.wanted(), :unrelated, edit hosts) }
+}
+
+fn count_assigned(need: Need, hosts: [Host]) -> Int {
+  hosts.count(host => host.provinces.has(need.province))
 }
 
 fn top_up(need: Need, copies: Int, weakest_tie: Tie, edit hosts: [Host]) {
-  placed = hosts.count(host => host.provinces.has(need.province))
-  for _ in placed..copies {
-    best = hosts.find_min_by(host => {
-      (not host.can_take(need), Int(host.holding(need).tie), host.demand, -host.free_bytes)
+  for _ in count_assigned(need, hosts)..copies {
+    best = best_host(need, hosts, host => host.has_room_for(need)) else return
+    if Int(hosts[best].holding(need).tie) > Int(weakest_tie) { return }
+    hosts[best].assign(need)
+  }
+}
+
+fn best_host(need: Need, hosts: [Host], fits: fn(Host) -> Bool) -> Int? {
+  best = try hosts.find_min_by(host => {
+    is_fit = host.may_take(need) and fits(host)
+    (not is_fit, Int(host.holding(need).tie), host.demand, -host.free_bytes)
+  })
+
+  if hosts[best].may_take(need) and fits(hosts[best]) { best } else { none }
+}
+
+// ## Making room
+
+// Whether the host uses space for this province, which has all that it needs on the other hosts.
+fn Host.has_spare(self, need: Need, hosts: [Host]) -> Bool {
+  holding = @holding(need)
+  if holding.tie is :barred or @used_bytes(need) == 0 { return false }
+  if @provinces.has(need.province) and count_assigned(need, hosts) <= need.needed { return false }
+
+  ready_elsewhere = hosts.count(host => host.holding(need).is_ready) - Int(holding.is_ready)
+  holding.bytes == 0 or ready_elsewhere >= need.needed
+}
+
+// The spares that the host could give up for this province, the largest first.
+fn Host.spares(self, need: Need, needs: [Need], hosts: [Host]) -> List<Need> {
+  spares = needs.filter(other => other.province != need.province and @has_spare(other, hosts))
+  spares.sorted_by(spare => -@used_bytes(spare))
+}
+
+fn displace_spares(need: Need, needs: [Need], edit hosts: [Host]) {
+  for _ in count_assigned(need, hosts)..need.needed {
+    best = best_host(need, hosts, host => {
+      freed = host.spares(need, needs, hosts).sum(spare => host.used_bytes(spare))
+      host.extra_bytes(need) <= host.free_bytes + freed
     }) else return
 
-    edit chosen = hosts[best]
-    if not chosen.can_take(need) or Int(chosen.holding(need).tie) > Int(weakest_tie) { return }
-    chosen.assign(need)
+    for spare in hosts[best].spares(need, needs, hosts) {
+      if not hosts[best].has_room_for(need) { hosts[best].evict(spare) }
+    }
+
+    hosts[best].assign(need)
+  }
+}
+
+// Until a displaced spare is gone, later plans find it with no room for a correction beside it.
+fn evict_squeezed_spares(need: Need, edit hosts: [Host]) {
+  for index in 0..hosts.size {
+    host = hosts[index]
+    is_squeezed = min(host.holding(need).bytes, host.extra_bytes(need)) > host.free_bytes
+    if is_squeezed and host.may_take(need) and host.has_spare(need, hosts) {
+      hosts[index].evict(need)
+    }
   }
 }

@@ -31,6 +31,11 @@ fn Goal.ready(self, edition: Int, mirrors: [Mirror]) -> Int {
   mirrors.count(mirror => mirror.is_ready(id))
 }
 
+// Whether the mirror serves the province, or is ready to when it opens.
+pub fn Goal.can_count_on(self, mirror: Mirror) -> Bool {
+  if @listed == 0 { mirror.is_ready(@file(@newest)) } else { mirror.serves(@file(@listed)) }
+}
+
 // ## The table's edition
 
 pub fn Goal.edition_to_list(self, editions: [Size], mirrors: [Mirror], now: Moment) -> Size {
@@ -121,16 +126,17 @@ fn Goal.is_unwanted(
   is_outdated = edition < @listed or (not held.is_open and is_overtaken)
   is_leaking = held.is_open and @listed == 0 and now < @opens_at
   is_surplus = not mirror.assigned.has(@province) and @is_covered(mirrors)
-  held.health is :damaged or is_outdated or is_leaking or is_surplus
+  is_in_the_way = mirror.evicted.has(@province) and @can_spare_evicted(mirrors)
+  held.health is :damaged or is_outdated or is_leaking or is_surplus or is_in_the_way
+}
+
+// The plan may be older than the checks, so the copies that stay are counted again.
+fn Goal.can_spare_evicted(self, mirrors: [Mirror]) -> Bool {
+  mirrors.count(mirror => not mirror.evicted.has(@province) and @can_count_on(mirror)) >= @needed
 }
 
 // Whether the assigned mirrors have the province in hand by themselves, spares and all.
 fn Goal.is_covered(self, mirrors: [Mirror]) -> Bool {
-  newest = @file(@newest)
-  in_hand = mirrors.count(mirror => {
-    mirror.assigned.has(@province)
-      and if @listed == 0 { mirror.is_ready(newest) } else { mirror.serves(newest) }
-  })
-
+  in_hand = mirrors.count(mirror => mirror.assigned.has(@province) and @can_count_on(mirror))
   (@listed == 0 or @listed == @newest) and in_hand >= @needed + @spares
 }

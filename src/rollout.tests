@@ -44,6 +44,16 @@ test "a surplus copy stays until its replacements serve" {
   expect goal(1, 1).first_chore([surplus, opened, opened]) == "remove 1"
 }
 
+test "an evicted spare stays unless enough others serve, and aren't evicted too" {
+  var evicted = holding([open_copy(1)])
+  evicted.assigned = []
+  evicted.evicted = ["hue"]
+  (opened, with_spare) = (holding([open_copy(1)]), Goal { ..goal(1, 1), spares: 1 })
+  expect with_spare.first_chore([evicted, opened, holding([sealed_copy(1)])]) == "nothing"
+  expect with_spare.first_chore([evicted, opened, evicted]) == "nothing"
+  expect with_spare.first_chore([evicted, opened, opened]) == "remove 1"
+}
+
 test "the listed edition is repaired while a correction lacks copies" {
   expect goal(1, 2).missing_files(holding([])).map(id => id.edition) == [1, 2]
   expect goal(1, 2).missing_files(holding([open_copy(2)])).is_empty()
