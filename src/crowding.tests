@@ -27,8 +27,11 @@ data Layout {
   opens_in: u8 = 0,  // seconds
 }
 
+type Growth = Int where -5 <= it <= 40
+
 type Step =
   | arrives(Place, FileSize)  // its first file, or else a correction of the same size
+  | grows(Place, Growth)      // a correction that's larger by so many bytes
   | is_lost(Slot)
   | returns(Slot)
   | is_wiped(Slot)
@@ -71,14 +74,8 @@ fn Day.new(layout: Layout) -> Day {
 
 fn Day.apply(edit self, step: Step) {
   match step {
-    :arrives(place, size) => {
-      newest = @newest(place.name)
-      bytes = if newest.edition == 0 { unit * size } else { @bytes(newest) }
-      id = FileId { ..newest, edition: newest.edition + 1 }
-      file = Frozen.of(ResultFile.parse("candidate,".pad_end(bytes - 11) + "\n7,\ntotal,1"))
-      @files[id] = file
-      @fleet.add_file(id, file)
-    }
+    :arrives(place, size) => @add_file(place, unit * size, 0)
+    :grows(place, growth) => @add_file(place, unit, growth)
     :is_lost(slot) => @machines[slot].is_up = false
     :returns(slot) => @machines[slot].is_up = true
     :is_wiped(slot) => {
@@ -87,6 +84,16 @@ fn Day.apply(edit self, step: Step) {
     }
     :keeper_restarts => @fleet = Fleet(@event, @routes, @files, 2s, 5s)
   }
+}
+
+fn Day.add_file(edit self, place: Place, first_bytes: Int, growth: Int) {
+  newest = @newest(place.name)
+  bytes = if newest.edition == 0 { first_bytes } else { @bytes(newest) + growth }
+  id = FileId { ..newest, edition: newest.edition + 1 }
+  rows = "\n7,\ntotal,1"
+  file = Frozen.of(ResultFile.parse("candidate,".pad_end(bytes - rows.size) + rows))
+  @files[id] = file
+  @fleet.add_file(id, file)
 }
 
 fn Day.pass(edit self, seconds: Int) {
@@ -157,7 +164,11 @@ fn Day.room(self, machine: Machine, province: Province, without_spares: Bool) ->
       and not (without_spares and is_spare)
   })
 
-  machine.space - others.sum(other => 2 * @bytes(@current(other.name)))
+  machine.space - others.sum(other => 2 * @larger_edition(other.name))
+}
+
+fn Day.larger_edition(self, province: Str) -> Int {
+  max(@bytes(@current(province)), @bytes(@newest(province)))
 }
 
 // Lets the keeper finish, and checks that it has done all that there's room for.
@@ -179,7 +190,8 @@ fn Day.settle(edit self) {
 
     newest = @newest(province.name)
     if newest != id {
-      roomy = @machines.filter(machine => @room(machine, province, false) >= 2 * @bytes(newest))
+      wanted = 2 * @larger_edition(province.name)
+      roomy = @machines.filter(machine => @room(machine, province, false) >= wanted)
       expect roomy.count(machine => machine.is_up) < province.demand
     }
 
@@ -230,6 +242,25 @@ test "no spare goes unless that makes enough room" {
   expect after(layout, [:arrives(:hue, 1), :arrives(:vinh, 3)]) == "012||"
 }
 
+test "a keeper that restarts doesn't give away the room for a correction" {
+  layout = Layout { mirrors: [4, 1, 1, 1], needed: [1, 1, 1], spares: 0 }
+  expect after(layout, [:arrives(:hue, 2), :arrives(:vinh, 3), :keeper_restarts]) == "0||"
+}
+
+test "a correction that's too large to place doesn't stop repairs" {
+  layout = Layout { mirrors: [2, 1, 1, 1], needed: [1, 1, 1], spares: 0 }
+  steps: List<Step> = [:arrives(:vinh, 2), :arrives(:hue, 1), :grows(:hue, 1)]
+  expect after(layout, steps + [:is_wiped(1)]) == "1|0|"
+  expect after(layout, steps + [:is_lost(1)]) == "2|0|"
+}
+
+test "a larger correction takes the place of a spare" {
+  layout = Layout { mirrors: [1, 2, 1, 1], needed: [1, 1, 1], spares: 1 }
+  steps: List<Step> = [:arrives(:vinh, 1), :arrives(:hue, 1)]
+  expect after(layout, steps) == "23|01|"
+  expect after(layout, steps + [:grows(:hue, 30)]) == "1|02|"
+}
+
 // Takes each step and waits that many seconds, and only settles at the end.
 fn after_hurrying(layout: Layout, steps: [(Step, Pause)]) -> Text {
   var day = Day(layout)
@@ -252,6 +283,31 @@ test "a full mirror that's wiped between two corrections gets the second" {
   layout = Layout { mirrors: [2, 2, 2, 1], needed: [3, 1, 1], spares: 0 }
   file: Step = :arrives(:hue, 2)
   expect after_hurrying(layout, [(file, 3), (file, 1), (:is_wiped(0), 3), (file, 0)]) == "012||"
+}
+
+test "a mirror that's stranded on a correction that has no room is repaired" {
+  layout = Layout { mirrors: [1, 1, 1, 1], needed: [3, 1, 1], spares: 0 }
+  file: Step = :arrives(:hue, 1)
+  steps: List<(Step, Pause)> = [(file, 3), (file, 1), (:is_wiped(0), 3), (:grows(:hue, 1), 0)]
+  expect after_hurrying(layout, steps) == "012||"
+}
+
+test "a surplus copy is removed while a correction has no room" {
+  layout = Layout { mirrors: [1, 1, 1, 1], needed: [1, 1, 1], spares: 0 }
+  steps: List<Step> = [:arrives(:hue, 1), :is_lost(0), :grows(:hue, 1), :returns(0)]
+  expect after(layout, steps) == "1||"
+}
+
+test "two large corrections that want the same room don't keep moving files" {
+  layout = Layout { mirrors: [1, 3, 3, 4], needed: [1, 1, 3], spares: 2 }
+  _ = after_hurrying(layout, [
+    (:arrives(:vinh, 1), 0),
+    (:arrives(:hanoi, 1), 0),
+    (:arrives(:hue, 1), 3),
+    (:grows(:hanoi, 23), 0),
+    (:grows(:hanoi, 23), 0),
+    (:grows(:hue, 31), 0),
+  ])
 }
 
 type Steps = List<Step> where it.size <= 12

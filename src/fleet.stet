@@ -20,6 +20,8 @@ pub type Fleet {
   // When each province's readers will have left each mirror. There's no entry while any table that
   // may be on disk lists that mirror.
   drained_at: Map<(Text, Int), MonotonicTime> = Map(),
+  // The provinces whose correction has to wait, because too few mirrors have room for it.
+  held_back: Set<Text> = Set(),
   has_news: Bool = false,
 }
   // An edition number never goes down.
@@ -60,43 +62,73 @@ fn Fleet.goal(self, province: Province) -> Goal {
     spares: @event.spare_copies,
     listed: @routes.edition(province.name),
     newest: @editions(province.name).max() else 0,
+    is_held_back: @held_back.has(province.name),
   }
 }
 
 // ## Assignments and uploads
 
-pub data Assignment { province: Text, mirrors: List<Text>, wanted: Int }
+pub data Assignment { province: Text, mirrors: List<Text>, wanted: Int, is_held_back: Bool }
 
 // Assigns each province that has a file, and replaces the mirrors that are lost or benched.
 pub fn Fleet.replan(edit self, now: MonotonicTime) -> List<Assignment> {
-  goals = @event.provinces.map(province => @goal(province))
-  needs = @event.provinces.filter_map(province => @need(province))
-  var hosts = @mirrors.map(mirror => {
-    Host(mirror.free_bytes(), Map.of(goals, goal => (goal.province, holding(mirror, goal, now))))
-  })
+  // Where a correction doesn't fit, plan again without it, so that the listed edition is kept up.
+  waiting = @held_back.keys()
+  var hosts = @plan(now)
+  while @stuck_correction(hosts) is some(province) {
+    @held_back.add(province)
+    hosts = @plan(now)
+  }
 
-  placement.place(needs, edit hosts)
+  // One that's waiting can't push out one that's under way, or the two could take turns forever.
+  for province in waiting {
+    _ = @held_back.swap_remove(province)
+    trial = @plan(now)
+    if @stuck_correction(trial) is none { hosts = trial } else { @held_back.add(province) }
+  }
+
   for index, host in hosts {
     @mirrors[index].assigned = host.provinces
     @mirrors[index].evicted = host.evicted
   }
 
-  needs.map(need => {
+  @needs().map(need => {
     chosen = @mirrors.filter(mirror => mirror.assigned.has(need.province))
-    names = chosen.map(mirror => mirror.name)
-    Assignment { province: need.province, mirrors: names, wanted: need.wanted() }
+    Assignment {
+      province: need.province,
+      mirrors: chosen.map(mirror => mirror.name),
+      wanted: need.wanted(),
+      is_held_back: @held_back.has(need.province),
+    }
   })
 }
 
+fn Fleet.plan(self, now: MonotonicTime) -> List<Host> {
+  goals = @event.provinces.map(province => @goal(province))
+  var hosts = @mirrors.map(mirror => {
+    Host(mirror.free_bytes(), Map.of(goals, goal => (goal.province, holding(mirror, goal, now))))
+  })
+
+  placement.place(@needs(), edit hosts)
+  hosts
+}
+
+fn Fleet.stuck_correction(self, hosts: [Host]) -> Text? {
+  (try @needs().first_where(need => need.is_for_correction and need.is_short(hosts))).province
+}
+
+fn Fleet.needs(self) -> List<Need> { @event.provinces.filter_map(province => @need(province)) }
+
 fn Fleet.need(self, province: Province) -> Need? {
   goal = @goal(province)
-  sizes = [goal.listed, goal.newest].filter_map(edition => @bytes_of(goal.file(edition)))
+  sizes = goal.editions_to_keep().filter_map(edition => @bytes_of(goal.file(edition)))
   Need {
     province: province.name,
     bytes: config.space_for(try sizes.max()),
     demand: province.demand,
     needed: goal.needed,
     spares: goal.spares,
+    is_for_correction: goal.is_correcting(),
   }
 }
 

@@ -73,6 +73,14 @@ test "a file isn't sent again until a check shows that it didn't arrive" {
   expect fleet.next_upload(0) is not none
 }
 
+test "a correction that has no room is reported, and isn't uploaded" {
+  var fleet = serving_on_a(1)
+  large = "candidate,".pad_end(490) + "\n7,\ntotal,1"
+  fleet.add_file(hue(2), Frozen.of(ResultFile.parse(large)))
+  expect fleet.replan(at(0s))[0].is_held_back
+  expect fleet.chosen(0s) == "a" and fleet.next_upload(0) is none
+}
+
 test "a mirror needs room for a correction too" {
   var tight = two_mirrors(1, space_bytes: 59), roomy = two_mirrors(1, space_bytes: 60)
   expect tight.chosen(0s) == "" and roomy.chosen(0s) == "a"

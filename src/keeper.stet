@@ -90,7 +90,11 @@ fn keep_planning(interval: Duration) {
   while not tasks.is_canceled() {
     for plan in Shared.replan(Clock.monotonic()) {
       names = plan.mirrors.join(" ")
-      log.report(plan.province, "assigned {plan.mirrors.size} of {plan.wanted} mirrors: {names}")
+      line: LogLine = "assigned {plan.mirrors.size} of {plan.wanted} mirrors: {names}"
+      log.report(
+        plan.province,
+        if plan.is_held_back { "no room for its correction; {line}" } else { line },
+      )
     }
 
     _ = tasks.sleep(interval)

@@ -7,6 +7,7 @@ pub data Need {
   demand: Size,  // shared evenly among its mirrors
   needed: Positive,
   spares: Size,
+  is_for_correction: Bool = false,
 }
 
 pub fn Need.wanted(self) -> Int { @needed + @spares }
@@ -89,6 +90,8 @@ pub fn place(needs: [Need], edit hosts: [Host]) {
   for need in in_order { evict_squeezed_spares(need, edit hosts) }
   for need in in_order { top_up(need, need.wanted(), :unrelated, edit hosts) }
 }
+
+pub fn Need.is_short(self, hosts: [Host]) -> Bool { count_assigned(self, hosts) < @needed }
 
 fn count_assigned(need: Need, hosts: [Host]) -> Int {
   hosts.count(host => host.provinces.has(need.province))

@@ -17,6 +17,7 @@ pub data Goal {
   spares: Size,
   listed: Size,
   newest: Size,
+  is_held_back: Bool = false,  // whether too few mirrors have room for its correction
 }
 
 pub fn Goal.file(self, edition: Int) -> FileId { FileId { province: @province, edition } }
@@ -30,6 +31,8 @@ fn Goal.ready(self, edition: Int, mirrors: [Mirror]) -> Int {
   id = @file(edition)
   mirrors.count(mirror => mirror.is_ready(id))
 }
+
+pub fn Goal.is_correcting(self) -> Bool { 0 < @listed < @newest and not @is_held_back }
 
 // Whether the mirror serves the province, or is ready to when it opens.
 pub fn Goal.can_count_on(self, mirror: Mirror) -> Bool {
@@ -65,10 +68,15 @@ fn Goal.takeover_size(self, mirrors: [Mirror]) -> Int { min(@needed, @serving(@l
 
 // ## A mirror's work
 
-// The files that an assigned mirror lacks. The listed edition is repaired even while a correction
-// waits, since that may never get enough copies.
+// The listed edition is repaired even while a correction waits, since that may never get enough
+// copies.
+pub fn Goal.editions_to_keep(self) -> List<Size> {
+  if @is_held_back { [@listed] } else { [@listed, @newest] }
+}
+
+// The files that an assigned mirror lacks.
 pub fn Goal.missing_files(self, mirror: Mirror) -> List<FileId> {
-  [@file(@listed), @file(@newest)].filter(id => {
+  @editions_to_keep().map(edition => @file(edition)).filter(id => {
     id.edition > 0 and not mirror.holds(id) and not mirror.is_past(id)
   })
 }
@@ -127,7 +135,13 @@ fn Goal.is_unwanted(
   is_leaking = held.is_open and @listed == 0 and now < @opens_at
   is_surplus = not mirror.assigned.has(@province) and @is_covered(mirrors)
   is_in_the_way = mirror.evicted.has(@province) and @can_spare_evicted(mirrors)
-  held.health is :damaged or is_outdated or is_leaking or is_surplus or is_in_the_way
+  is_stranded = edition > @listed and @must_go_back(mirror, mirrors)
+  held.health is :damaged or is_outdated or is_leaking or is_surplus or is_in_the_way or is_stranded
+}
+
+// Whether the mirror has left the listed edition for a correction that can't take over.
+fn Goal.must_go_back(self, mirror: Mirror, mirrors: [Mirror]) -> Bool {
+  @is_held_back and not mirror.holds(@file(@listed)) and @ready(@newest, mirrors) < @needed
 }
 
 // The plan may be older than the checks, so the copies that stay are counted again.
@@ -138,5 +152,5 @@ fn Goal.can_spare_evicted(self, mirrors: [Mirror]) -> Bool {
 // Whether the assigned mirrors have the province in hand by themselves, spares and all.
 fn Goal.is_covered(self, mirrors: [Mirror]) -> Bool {
   in_hand = mirrors.count(mirror => mirror.assigned.has(@province) and @can_count_on(mirror))
-  (@listed == 0 or @listed == @newest) and in_hand >= @needed + @spares
+  not @is_correcting() and in_hand >= @needed + @spares
 }
