@@ -29,11 +29,15 @@ pub data Config {
 
 pub Config is Json
 
+// Whether this many copies meet the minimum, and can take the province's crowd between them.
+pub spec fn Config.is_enough(self, copies: Int, province: Province) -> Bool {
+  copies >= @min_copies and copies * @demand_per_copy >= province.demand
+}
+
 // How many copies have to be ready before an edition of this province is opened.
 pub fn Config.copies_needed(self, province: Province) -> Positive {
   // They're enough for the crowd, and no fewer would do.
-  claim result >= @min_copies and result * @demand_per_copy >= province.demand
-  claim result == @min_copies or (result - 1) * @demand_per_copy < province.demand
+  claim every copies: Int { @is_enough(copies, province) == (copies >= result) }
 
   max(@min_copies, province.demand.ceil_div(@demand_per_copy))
 }
@@ -45,8 +49,19 @@ pub fn Config.has_space_for(self, province: Province, file_bytes: Size) -> Bool 
   @mirrors.count(mirror => mirror.space_bytes >= space_for(file_bytes)) >= @copies_needed(province)
 }
 
+pub spec fn Config.has_distinct_names(self) -> Bool {
+  every i, one in @provinces {
+    every j, other in @provinces { i == j or one.name != other.name }
+  }
+    and every i, one in @mirrors {
+      every j, other in @mirrors { i == j or one.name != other.name }
+    }
+}
+
 // Returns why the keeper couldn't work with this config, if there's a reason.
 pub fn Config.problem(self) -> LogLine? {
+  claim if result is none { @has_distinct_names() }
+
   if first_repeat(@provinces.map(province => "{province.name}")) is some(name) {
     return "two provinces are named {name}"
   }
@@ -69,6 +84,12 @@ pub fn Config.problem(self) -> LogLine? {
 }
 
 fn first_repeat(texts: [Text]) -> Text? {
+  claim if result is none {
+    every i, one in texts {
+      every j, other in texts { i == j or one != other }
+    }
+  }
+
   var seen = Set<Text>()
   for text in texts {
     if not seen.add(text) { return text }

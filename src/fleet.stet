@@ -24,6 +24,14 @@ pub type Fleet {
   held_back: Set<Text> = Set(),
   has_news: Bool = false,
 }
+  // The config stays as it was given, and no province or mirror is counted twice.
+  claim every method { identical(@event, old @event) }
+  claim @event.has_distinct_names() and @mirrors.size == @event.mirrors.size
+  claim every index, mirror in @mirrors { mirror.name == @event.mirrors[index].name }
+
+  // Only a draft changes the table.
+  claim every method except [draft_table] { identical(@routes, old @routes) }
+
   // An edition number never goes down.
   claim every method {
     every province: Text { @routes.edition(province) >= (old @routes).edition(province) }
@@ -36,7 +44,8 @@ pub fn Fleet.new(
   drain: Duration,
   patience: Duration,
 ) -> Fleet {
-  claim identical(result.routes, old routes)
+  proved require event.has_distinct_names()
+  claim identical(result.routes, old routes) and identical(result.event, old event)
 
   mirrors = event.mirrors.map(one => Mirror(one.name, one.url.text(), one.space_bytes, patience))
   Fleet { event, drain, mirrors, catalog, routes }
@@ -55,6 +64,12 @@ fn Fleet.editions(self, province: Str) -> List<Size> {
 fn Fleet.bytes_of(self, id: FileId) -> Size? { @catalog.get(id).map(file => file.content.size) }
 
 fn Fleet.goal(self, province: Province) -> Goal {
+  claim result.province == province.name and result.listed == @routes.edition(province.name)
+  claim result.opens_at == @event.opens_at
+  claim every copies: Int {
+    @event.is_enough(copies, province) == (copies >= result.needed)
+  }
+
   Goal {
     province: province.name,
     opens_at: @event.opens_at,
@@ -212,6 +227,11 @@ pub fn Fleet.take_chores(edit self, index: Int, now: Moment, tick: MonotonicTime
     }
   }
 
+  // An unseal waits for the config's hour, and a new edition for the config's number of copies.
+  claim every chore in result {
+    if chore.action is :unseal { now >= @event.opens_at and @may_be_opened(chore.id) }
+  }
+
   @mirrors[index].withdrawn.clear()
 
   var chores = List<Chore>()
@@ -228,6 +248,13 @@ pub fn Fleet.take_chores(edit self, index: Int, now: Moment, tick: MonotonicTime
   chores
 }
 
+spec fn Fleet.may_be_opened(self, id: FileId) -> Bool {
+  copies = @mirrors.count(mirror => mirror.has_sound(id))
+  id.edition == @routes.edition(id.province) or any province in @event.provinces {
+    province.name == id.province and @event.is_enough(copies, province)
+  }
+}
+
 fn Fleet.is_drained(self, take province: Text, index: Int, now: MonotonicTime) -> Bool {
   @drained_at.get((province, index)) is some(time) and now >= time
 }
@@ -240,10 +267,22 @@ pub fn Fleet.needs_draft(self) -> Bool { @has_news }
 pub fn Fleet.draft_table(edit self, now: Moment) -> Table {
   claim identical(result, @routes) and result.is_backed_by(@mirrors)
 
+  claim every province in @event.provinces {
+    opens_properly(@event, province, old @routes, result, now)
+  }
+
   // A province that's no longer in the config keeps its edition, and has no mirrors.
   @routes.unlist_all()
 
-  for province in @event.provinces {
+  for at, province in @event.provinces {
+    invariant every index, one in @event.provinces {
+      if index < at {
+        opens_properly(@event, one, old @routes, @routes, now)
+      } else {
+        @routes.edition(one.name) == (old @routes).edition(one.name)
+      }
+    }
+
     edition = @goal(province).edition_to_list(@editions(province.name), @mirrors, now)
     @routes.relist(province.name, edition, @mirrors)
   }
@@ -252,6 +291,19 @@ pub fn Fleet.draft_table(edit self, now: Moment) -> Table {
   @catalog.retain((id, _) => id.edition >= @routes.edition(id.province))
   @has_news = false
   @routes
+}
+
+// A province opens no sooner than the config says, and on as many mirrors as the config asks for.
+spec fn opens_properly(
+  event: Config,
+  province: Province,
+  from: Table,
+  to: Table,
+  now: Moment,
+) -> Bool {
+  if from.edition(province.name) == 0 and to.edition(province.name) > 0 {
+    now >= event.opens_at and event.is_enough(to.mirror_count(province.name), province)
+  }
 }
 
 pub fn Fleet.record_saved(edit self, now: MonotonicTime) {

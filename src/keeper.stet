@@ -47,6 +47,11 @@ type Link { index: Int, name: Str, api: read MirrorApi, timing: Timing }
 
 // Runs until it's canceled. `apis` has a client for each of the config's mirrors.
 pub fn run(event: Config, apis: [MirrorApi], results: Path, state: StateFolder, timing: Timing) {
+  proved require event.has_distinct_names()
+
+  // The fleet's rules are about this config, and no other.
+  claim before Fleet.new(given, _, _, _, _) { identical(given, event) }
+
   // No mirror is asked to unseal a file until the clock has reached the announced time.
   claim before MirrorApi.unseal(_, _, _) {
     any Clock.now returned now { now >= event.opens_at }
@@ -102,6 +107,8 @@ fn keep_planning(interval: Duration) {
 }
 
 fn keep_publishing(state: StateFolder) {
+  claim before Shared.draft_table(now) { last Clock.now returned now }
+
   // Only the latest draft is saved, so an older edition can't be written over a newer one.
   claim before StateFolder.save_table(_, saved) {
     last Shared.draft_table returned latest and identical(saved, latest)

@@ -45,6 +45,8 @@ fn connect(mirror: config.Mirror, timeout: Duration) -> MirrorApi {
 }
 
 fn serve(options: Options, event: Config, apis: [MirrorApi]) {
+  proved require event.has_distinct_names()
+
   folder = options.folder.path()
   state = StateFolder.create("{folder}/state")
   _lock = io.lock(state.lock_path(), 0s) catch io.Error { reason: :busy, .. } {

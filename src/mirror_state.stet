@@ -44,7 +44,7 @@ type Troubles {
 }
 
 pub fn Mirror.new(name: Str, url: Str, space_bytes: Size, patience: Duration) -> Mirror {
-  claim result.checked_boot is none
+  claim result.checked_boot is none and result.name == name
 
   Mirror { name, url, space_bytes, patience }
 }
@@ -75,6 +75,13 @@ pub fn Mirror.can_unseal(self, id: FileId) -> Bool {
 }
 
 pub fn Mirror.is_ready(self, id: FileId) -> Bool { @serves(id) or @can_unseal(id) }
+
+// Whether its latest check found this copy sound, and nothing has been heard against that since.
+pub spec fn Mirror.has_sound(self, id: FileId) -> Bool {
+  @checked_boot is not none
+    and not @newly_damaged.has(id)
+    and any held in @copies { held.id == id and held.health is :sound }
+}
 
 // Whether the public can already get a later edition than this one from it.
 pub fn Mirror.is_past(self, id: FileId) -> Bool {

@@ -88,12 +88,14 @@ pub fn Goal.is_outrun_by(self, mirror: Mirror) -> Bool {
 }
 
 pub fn Goal.next_chore(self, mirror: Mirror, mirrors: [Mirror], now: Moment) -> Chore? {
+  claim if result is some(chore) { chore.id.province == @province }
+
   // Nothing is unsealed early, or takes a mirror back, or starts an edition that lacks copies.
   claim if result is some(chore) and chore.action is :unseal {
     now >= @opens_at
       and chore.id.edition >= @listed
       and not mirror.is_past(chore.id)
-      and (chore.id.edition == @listed or @ready(chore.id.edition, mirrors) >= @needed)
+      and (chore.id.edition == @listed or mirrors.count(one => one.has_sound(chore.id)) >= @needed)
   }
 
   if mirror.is_benched(@province) or @is_outrun_by(mirror) { return none }

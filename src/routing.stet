@@ -25,6 +25,10 @@ pub fn Table.lists(self, province: Str, mirror_name: Str) -> Bool {
   @provinces.get(province) is some(route) and route.mirrors.any(entry => entry.name == mirror_name)
 }
 
+pub spec fn Table.mirror_count(self, province: Str) -> Int {
+  if @provinces.get(province) is some(route) { route.mirrors.size } else { 0 }
+}
+
 // Every listed mirror had its province's edition open and sound at its latest check, and isn't
 // known to have restarted since.
 pub spec fn Table.is_backed_by(self, mirrors: [Mirror]) -> Bool {
@@ -50,6 +54,7 @@ spec fn backs(mirror: Mirror, entry: Entry, province: Str, edition: Int) -> Bool
 
 pub fn Table.unlist_all(edit self) {
   claim every _, route in @provinces { route.mirrors.is_empty() }
+  claim every province: Text { @edition(province) == (old self).edition(province) }
 
   for _, edit route in @provinces { route.mirrors.clear() }
 }
@@ -60,7 +65,12 @@ pub fn Table.relist(edit self, province: Str, edition: Size, mirrors: [Mirror]) 
   claim @provinces.get(province) is some(route) and route.edition == edition
   claim if (old self).is_backed_by(mirrors) { @is_backed_by(mirrors) }
 
-  // No fit mirror is left out.
+  claim every other: Text {
+    other == province or identical(@provinces.get(other), (old @provinces).get(other))
+  }
+
+  // No fit mirror is left out, or listed twice.
+  claim @mirror_count(province) == mirrors.count(one => one.serves(FileId { province, edition }))
   claim every mirror in mirrors {
     if mirror.serves(FileId { province, edition }) { @lists(province, mirror.name) }
   }
