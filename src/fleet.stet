@@ -8,6 +8,8 @@ import ./result_file { Catalog, FileId, ResultFile }
 import ./rollout { Goal }
 import ./routing { Table }
 
+type Drains = Map<(Text, Int), MonotonicTime>
+
 // A mirror is named by its position in the config.
 pub type Fleet {
   event: Config,
@@ -19,18 +21,31 @@ pub type Fleet {
   routes: Table,
   // When each province's readers will have left each mirror. There's no entry while any table that
   // may be on disk lists that mirror.
-  drained_at: Map<(Text, Int), MonotonicTime> = Map(),
+  drained_at: Drains = Map(),
   // The provinces whose correction has to wait, because too few mirrors have room for it.
   held_back: Set<Text> = Set(),
   has_news: Bool = false,
 }
   // The config stays as it was given, and no province or mirror is counted twice.
-  claim every method { identical(@event, old @event) }
+  claim every method { identical(@event, old @event) and @drain == old @drain }
   claim @event.has_distinct_names() and @mirrors.size == @event.mirrors.size
   claim every index, mirror in @mirrors { mirror.name == @event.mirrors[index].name }
 
   // Only a draft changes the table.
   claim every method except [draft_table] { identical(@routes, old @routes) }
+
+  // A mirror drains only while it's out of the table, and only a save starts that wait.
+  claim every key, _ in @drained_at {
+    0 <= key.1 < @mirrors.size and not @routes.lists(key.0, @mirrors[key.1].name)
+  }
+  claim every method except [record_saved] {
+    every key, time in @drained_at { (old @drained_at).get(key) == time }
+  }
+
+  // A withdrawal lasts until that mirror's next chores are chosen.
+  claim every method except [take_chores] {
+    every index, mirror in @mirrors { identical(mirror.withdrawn, (old @mirrors)[index].withdrawn) }
+  }
 
   // An edition number never goes down.
   claim every method {
@@ -46,6 +61,7 @@ pub fn Fleet.new(
 ) -> Fleet {
   proved require event.has_distinct_names()
   claim identical(result.routes, old routes) and identical(result.event, old event)
+  claim result.drain == drain and result.drained_at.is_empty()
 
   mirrors = event.mirrors.map(one => Mirror(one.name, one.url.text(), one.space_bytes, patience))
   Fleet { event, drain, mirrors, catalog, routes }
@@ -221,9 +237,11 @@ pub fn Fleet.record_attempt(edit self, index: Int, chore: Chore, ended: Monotoni
 // The mirror stays withdrawn until its next check shows what came of that.
 pub fn Fleet.take_chores(edit self, index: Int, now: Moment, tick: MonotonicTime) -> List<Chore> {
   claim every chore in result {
-    if chore.action is :unseal {
+    if chore.affects_public(@mirrors[index]) {
       @mirrors[index].withdrawn.has(chore.id.province)
-        and @is_drained(chore.id.province, index, tick)
+        and not @routes.lists(chore.id.province, @mirrors[index].name)
+        and @drained_at.get((chore.id.province, index)) is some(time)
+        and tick >= time
     }
   }
 
@@ -272,22 +290,24 @@ pub fn Fleet.draft_table(edit self, now: Moment) -> Table {
   }
 
   // A province that's no longer in the config keeps its edition, and has no mirrors.
-  @routes.unlist_all()
+  var draft = @routes
+  draft.unlist_all()
 
   for at, province in @event.provinces {
     invariant every index, one in @event.provinces {
       if index < at {
-        opens_properly(@event, one, old @routes, @routes, now)
+        opens_properly(@event, one, @routes, draft, now)
       } else {
-        @routes.edition(one.name) == (old @routes).edition(one.name)
+        draft.edition(one.name) == @routes.edition(one.name)
       }
     }
 
     edition = @goal(province).edition_to_list(@editions(province.name), @mirrors, now)
-    @routes.relist(province.name, edition, @mirrors)
+    draft.relist(province.name, edition, @mirrors)
   }
 
-  @drained_at.retain((key, _) => not @routes.lists(key.0, @mirrors[key.1].name))
+  @drained_at.retain((key, _) => not draft.lists(key.0, @mirrors[key.1].name))
+  @routes = draft
   @catalog.retain((id, _) => id.edition >= @routes.edition(id.province))
   @has_news = false
   @routes
@@ -307,10 +327,22 @@ spec fn opens_properly(
 }
 
 pub fn Fleet.record_saved(edit self, now: MonotonicTime) {
+  claim only_adds(old @drained_at, @drained_at, now + @drain)
+
   for province in @event.provinces {
+    invariant only_adds(old @drained_at, @drained_at, now + @drain)
+
     for index, mirror in @mirrors {
+      invariant only_adds(old @drained_at, @drained_at, now + @drain)
+
       if @routes.lists(province.name, mirror.name) { continue }
       _ = @drained_at.get_or_insert((province.name, index), now + @drain)
     }
   }
+}
+
+// The drains that had begun are as they were, and any new one lasts until `end`.
+spec fn only_adds(from: Drains, to: Drains, end: MonotonicTime) -> Bool {
+  every key, time in from { to.get(key) == time }
+    and every key, time in to { from.has(key) or time == end }
 }

@@ -52,6 +52,10 @@ pub fn run(event: Config, apis: [MirrorApi], results: Path, state: StateFolder, 
   // The fleet's rules are about this config, and no other.
   claim before Fleet.new(given, _, _, _, _) { identical(given, event) }
 
+  // Nothing can go round the claims on a visit.
+  claim never uses MirrorApi.unseal except [Link.visit]
+  claim never uses MirrorApi.remove except [Link.visit]
+
   // No mirror is asked to unseal a file until the clock has reached the announced time.
   claim before MirrorApi.unseal(_, _, _) {
     any Clock.now returned now { now >= event.opens_at }
@@ -114,9 +118,20 @@ fn keep_publishing(state: StateFolder) {
     last Shared.draft_table returned latest and identical(saved, latest)
   }
 
+  // Mirrors start to drain only once the table on disk is the latest draft.
+  claim before Shared.record_saved(_) {
+    last Shared.draft_table returned latest
+      and last StateFolder.save_table(_, saved) returned _
+      and saved == latest
+  }
+
   var log = News(), on_disk: Table? = none
   wait_for_first_checks()
   while not tasks.is_canceled() {
+    invariant if on_disk is some(routes) {
+      last StateFolder.save_table(_, saved) returned _ and saved == routes
+    }
+
     draft = Shared.draft_table(Clock.now())
     is_saved = on_disk == draft or publish(state, draft, edit log)
     if is_saved { Shared.record_saved(Clock.monotonic()) }
@@ -173,6 +188,16 @@ fn Link.keep_checking(self, opens_at: Moment) {
 type VisitEnd = changed | unchanged
 
 fn Link.visit(self, opens_at: Moment, edit log: News) -> VisitEnd {
+  // A mirror is asked to do just the chores that were chosen after this visit's check.
+  claim before Shared.take_chores(index, _, _) { index == @index and Shared.record_check called }
+  claim before MirrorApi.unseal(_, id, _) {
+    any Shared.take_chores returned chores { chores.has(Chore { action: :unseal, id }) }
+  }
+
+  claim before MirrorApi.remove(_, id, _) {
+    any Shared.take_chores returned chores { chores.has(Chore { action: :remove, id }) }
+  }
+
   ticket = tasks.limit_waits(@timing.batch_limit(), () => @check(edit log)) catch e {
     if tasks.is_canceled() { return :unchanged }
     Shared.record_silence(@index, Clock.monotonic())

@@ -29,8 +29,9 @@ Options is cli.Cli { folder as "FOLDER" }
 
 type Period = Duration where it > 0s, "must be more than zero"
 
-// Nothing can go round the claim on `keeper.run` about the announced time.
+// Nothing can go round the claims on `keeper.run`.
 claim never uses MirrorApi.unseal except [keeper.run]
+claim never uses MirrorApi.remove except [keeper.run]
 
 fn load_config() -> Config {
   settings.load(() => {

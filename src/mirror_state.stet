@@ -176,6 +176,11 @@ fn Troubles.settle_attempts(edit self, found: [CheckedCopy], began: MonotonicTim
   undone
 }
 
+// Whether it would change what the public gets from this mirror, going by the latest check.
+pub spec fn Chore.affects_public(self, mirror: Mirror) -> Bool {
+  @action is :unseal or any held in mirror.copies { held.id == @id and held.is_open }
+}
+
 fn Chore.shows_in(self, found: [CheckedCopy]) -> Bool {
   match @action {
     :upload => found.any(held => held.id == @id)

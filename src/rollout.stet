@@ -98,6 +98,14 @@ pub fn Goal.next_chore(self, mirror: Mirror, mirrors: [Mirror], now: Moment) -> 
       and (chore.id.edition == @listed or mirrors.count(one => one.has_sound(chore.id)) >= @needed)
   }
 
+  // A good copy that's in use is removed only while enough others serve without it.
+  claim if result is some(chore) and chore.action is :remove and chore.id.edition == @listed {
+    @listed == 0
+      or mirror.has_damaged(chore.id)
+      or mirror.is_past(chore.id)
+      or mirrors.count(other => not identical(other, mirror) and other.serves(chore.id)) >= @needed
+  }
+
   if mirror.is_benched(@province) or @is_outrun_by(mirror) { return none }
 
   unwanted = mirror.copies.first_where(held => @is_unwanted(held, mirror, mirrors, now))
