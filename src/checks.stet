@@ -31,6 +31,19 @@ pub fn check_copies(
 }
 
 fn check_copy(api: MirrorApi, boot: Str, held: HeldCopy, files: Catalog) -> Health {
+  // A sound copy has the file's checksum, and answered three lookups under this boot id.
+  claim if succeeds and result is :sound {
+    files.get(held.id()) is some(file)
+      and held.sha256.lower_ascii() == file.sha256
+      and MirrorApi.look_up.calls.size >= 3
+  }
+
+  claim if succeeds and result is :sound {
+    every MirrorApi.look_up returned reply {
+      reply is some(answer) and answer.boot == boot and answer.edition == Int(held.edition)
+    }
+  }
+
   file = files.get(held.id()) else return :unrecognized
   if held.sha256.lower_ascii() != file.sha256 { return :damaged }
 

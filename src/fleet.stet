@@ -203,16 +203,22 @@ pub fn Fleet.next_upload(self, index: Int) -> (FileId, Frozen<ResultFile>)? {
 pub fn Fleet.has_tried_all(self) -> Bool { @mirrors.all(mirror => mirror.has_been_tried()) }
 
 pub fn Fleet.record_boot(edit self, index: Int, boot: Str) {
+  claim @has_news and (@mirrors[index].checked_boot is none or @mirrors[index].checked_boot == boot)
+
   @mirrors[index].record_boot(boot)
   @has_news = true
 }
 
 pub fn Fleet.record_silence(edit self, index: Int, now: MonotonicTime) {
+  claim @has_news and @mirrors[index].checked_boot is none
+
   @mirrors[index].record_silence(now)
   @has_news = true
 }
 
 pub fn Fleet.record_damage(edit self, index: Int, id: FileId) {
+  claim @has_news and @mirrors[index].newly_damaged.has(id)
+
   @mirrors[index].record_damage(id)
   @has_news = true
 }
@@ -224,6 +230,9 @@ pub fn Fleet.record_check(
   found: [CheckedCopy],
   began: MonotonicTime,
 ) {
+  claim @has_news and @mirrors[index].checked_boot == boot
+  claim every held in @mirrors[index].copies { held.health is not :sound or found.has(held) }
+
   @mirrors[index].record_check(boot, found, began)
   @has_news = true
 }

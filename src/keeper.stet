@@ -220,6 +220,21 @@ fn Link.visit(self, opens_at: Moment, edit log: News) -> VisitEnd {
 
 // Returns the ticket for this visit's chores.
 fn Link.check(self, edit log: News) -> Text {
+  // A restart is noted before any lookup, and a check counts only for the boot id that it began
+  // with.
+  claim before checks.check_copies(_, visit, _, _) {
+    last MirrorApi.begin_visit returned begun
+      and begun == visit
+      and Shared.record_boot(@index, visit.boot) called
+  }
+
+  claim before Shared.record_check(index, boot, found, _) {
+    index == @index
+      and last checks.check_copies(_, visit, _, _) returned checked
+      and visit.boot == boot
+      and checked == found
+  }
+
   began = Clock.monotonic()
   visit = @api.begin_visit()
   Shared.record_boot(@index, visit.boot)

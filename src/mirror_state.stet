@@ -33,6 +33,7 @@ pub type Mirror {
   claim every method except [record_check] {
     (@checked_boot is none or @checked_boot == old @checked_boot) and @copies == old @copies
   }
+  claim every method except [record_check] { @newly_damaged.has_all(old @newly_damaged) }
 
 type Troubles {
   silent_since: MonotonicTime? = none,
@@ -121,7 +122,11 @@ pub fn Mirror.record_silence(edit self, now: MonotonicTime) {
 }
 
 // The copy is distrusted at once, since the rest of the check may take a while.
-pub fn Mirror.record_damage(edit self, id: FileId) { @newly_damaged.add(id) }
+pub fn Mirror.record_damage(edit self, id: FileId) {
+  claim @newly_damaged.has(id)
+
+  @newly_damaged.add(id)
+}
 
 pub fn Mirror.record_attempt(edit self, chore: Chore, ended: MonotonicTime) {
   @troubles.attempts[chore] = ended
@@ -131,6 +136,13 @@ pub fn Mirror.record_check(edit self, boot: Str, found: [CheckedCopy], began: Mo
   // Only what this check found sound is trusted. Nothing carries over from an earlier boot.
   claim @checked_boot == boot
   claim every held in @copies { held.health is not :sound or found.has(held) }
+
+  // A copy that was found wrong stays so, for as long as the mirror holds it.
+  claim every held in @copies {
+    if (old @newly_damaged).has(held.id) or (old self).has_damaged(held.id) {
+      held.health is :damaged
+    }
+  }
 
   @troubles.silent_since = none
   @troubles.time_failures(found, began)

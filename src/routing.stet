@@ -45,7 +45,8 @@ spec fn backs(mirror: Mirror, entry: Entry, province: Str, edition: Int) -> Bool
     and mirror.checked_boot == entry.boot
     and not mirror.withdrawn.has(province)
     and any held in mirror.copies {
-      held.id.province == province
+      not mirror.newly_damaged.has(held.id)
+        and held.id.province == province
         and held.id.edition == edition
         and held.is_open
         and held.health is :sound
