@@ -49,10 +49,17 @@ type Link { index: Int, name: Str, api: read MirrorApi, timing: Timing }
 pub fn run(event: Config, apis: [MirrorApi], results: Path, state: StateFolder, timing: Timing) {
   proved require event.has_distinct_names()
 
-  // The fleet's rules are about this config, and no other.
-  claim before Fleet.new(given, _, _, _, _) { identical(given, event) }
+  // The fleet's rules are about this config, and its editions carry on from the saved table.
+  claim before Fleet.new(given, start, _, _, _) {
+    identical(given, event)
+      and last StateFolder.load_table returned loaded
+      and identical(start, loaded)
+  }
 
-  // Nothing can go round the claims on a visit.
+  claim before Fleet.new(_, _, _, drain, _) { drain == timing.drain }
+
+  // Nothing can go round the claims on a visit, or on saving the table.
+  claim never uses StateFolder.save_table except [keep_publishing]
   claim never uses MirrorApi.unseal except [Link.visit]
   claim never uses MirrorApi.remove except [Link.visit]
 
