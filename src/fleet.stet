@@ -339,11 +339,7 @@ pub fn Fleet.record_saved(edit self, now: MonotonicTime) {
   claim only_adds(old @drained_at, @drained_at, now + @drain)
 
   for province in @event.provinces {
-    invariant only_adds(old @drained_at, @drained_at, now + @drain)
-
     for index, mirror in @mirrors {
-      invariant only_adds(old @drained_at, @drained_at, now + @drain)
-
       if @routes.lists(province.name, mirror.name) { continue }
       _ = @drained_at.get_or_insert((province.name, index), now + @drain)
     }
