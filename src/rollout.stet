@@ -145,13 +145,15 @@ fn Goal.is_unwanted(
   is_leaking = held.is_open and @listed == 0 and now < @opens_at
   is_surplus = not mirror.assigned.has(@province) and @is_covered(mirrors)
   is_in_the_way = mirror.evicted.has(@province) and @can_spare_evicted(mirrors)
-  is_stranded = edition > @listed and @must_go_back(mirror, mirrors)
+  is_stranded = @is_stranded(held, mirror, mirrors)
   held.health is :damaged or is_outdated or is_leaking or is_surplus or is_in_the_way or is_stranded
 }
 
-// Whether the mirror has left the listed edition for a correction that can't take over.
-fn Goal.must_go_back(self, mirror: Mirror, mirrors: [Mirror]) -> Bool {
-  @is_held_back and not mirror.holds(@file(@listed)) and @ready(@newest, mirrors) < @needed
+// Whether the mirror has this copy in place of the listed edition, and it can't take over.
+fn Goal.is_stranded(self, held: CheckedCopy, mirror: Mirror, mirrors: [Mirror]) -> Bool {
+  if not @is_held_back or held.id.edition <= @listed { return false }
+  if held.is_open and @takeover_size(mirrors) <= 1 { return false }
+  not mirror.holds(@file(@listed)) and @ready(@newest, mirrors) < @needed
 }
 
 // The plan may be older than the checks, so the copies that stay are counted again.

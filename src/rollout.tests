@@ -60,12 +60,14 @@ test "the listed edition is repaired while a correction lacks copies" {
   expect goal(1, 2).first_chore([holding([sealed_copy(1), sealed_copy(2)])]) == "unseal 1"
 }
 
-test "a mirror goes back to the listed edition only for a correction that has no room" {
+test "a mirror goes back to the listed edition only for a correction that can't take over" {
   (ahead, behind) = (holding([open_copy(2)]), holding([open_copy(1)]))
+  staged = holding([open_copy(1), sealed_copy(2)])
   held_back = Goal { ..goal(1, 2), is_held_back: true }
-  expect goal(1, 2).first_chore([ahead, behind]) == "nothing"
-  expect held_back.first_chore([ahead, holding([open_copy(1), sealed_copy(2)])]) == "nothing"
-  expect held_back.first_chore([ahead, behind]) == "remove 2"
+  expect goal(1, 2).first_chore([ahead, behind, behind]) == "nothing"
+  expect held_back.first_chore([ahead, behind, staged]) == "nothing"
+  expect held_back.first_chore([ahead, behind]) == "nothing"
+  expect held_back.first_chore([ahead, behind, behind]) == "remove 2"
 }
 
 type FleetSize = Int where 1 <= it <= 7
