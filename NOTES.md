@@ -13,6 +13,8 @@
 5. A province doesn't open until enough copies of it are ready.
 6. A copy that a check finds wrong is unlisted.
 7. A lost copy is replaced, as long as some mirror has room for it.
+8. A spare never keeps a needed copy out.
+9. What a mirror serves isn't changed until it has been out of the saved table for `--drain`.
 
 ## Other rules
 - A check compares each copy's SHA-256 and three random rows with the keeper's file. A whole check gets five times `--timeout`.
@@ -20,12 +22,15 @@
 - A copy whose lookups get status 500 is unlisted, and is uploaded again if that lasts for `--replace-after`.
 - One failed check unlists a mirror. Its provinces move only when every check has failed for `--replace-after`, and don't move back.
 - After three failed chores or damaged copies for one province, a mirror loses that province for at least `--replace-after`.
-- A surplus copy stays listed until the assigned mirrors, spares included, all serve the newest edition. Copies aren't moved just to even out the load.
+- A surplus copy stays listed until the assigned mirrors, spares included, all serve the newest edition that there's room for, unless its space is wanted first. Copies aren't moved just to even out the load.
+- A needed copy that finds no free room takes the place of spares, the largest first. A copy counts as a spare only while its province has enough others ready. That mirror gets no uploads until they're gone.
+- A needed copy is never moved to make room for another. So on a nearly full fleet, a file can be left short of copies where a different packing would have fitted it.
 - A mirror sets aside twice a file's size, so that a correction fits beside it. A file that too few mirrors are large enough for is refused.
 - The first file that's accepted under an edition number stays that edition. To undo a correction, put in a higher one.
 - Only the newest edition is opened, so a correction that comes just before the announced time holds its province back until it's uploaded.
 - A correction waits for as many ready copies as an opening does. While it switches over, about half of the mirrors stay listed, or as many as the province needs if that's fewer. A province with a single copy has none for about `--drain`.
-- What a mirror serves isn't changed until it has been out of the saved table for `--drain`. While the table can't be saved, it goes stale, the log says so, and the mirrors in it are left alone.
+- A correction isn't uploaded while too few mirrors are up and have room for it. The log says so, and the listed edition goes on being repaired. A mirror that had already switched, and can't be listed, is loaded with the listed edition again.
+- While the table can't be saved, it goes stale, the log says so, and the mirrors in it are left alone.
 - A keeper that starts leaves the old table in place until it has tried every mirror once.
 - A copy that's found open before the announced time is removed. A province that has opened stays listed, even if the clock or `opens_at` is changed.
 - Copies of a province that isn't in fleet.json, or of a later edition than the keeper has, are left alone. A province that leaves fleet.json keeps its edition in the table, with no mirrors.

@@ -30,7 +30,7 @@ Once the results are open, in another terminal:
       ]
     }
 
-Demand is in lookups a second. To open, a province needs `demand / demand_per_copy` copies, rounded up, and at least `min_copies` (2 by default). It also gets `spare_copies` (1) where there's room.
+Demand is in lookups a second. To open, a province needs `demand / demand_per_copy` copies, rounded up, and at least `min_copies` (2 by default). It also gets `spare_copies` (1) where there's room, and gives them up if another province needs that room.
 
 **results/** is where you put files at any time, named `PROVINCE.EDITION.csv`. A correction is a whole file with a higher edition. The first column is the candidate's number, and the last line counts the rows.
 
@@ -47,10 +47,18 @@ The keeper learns of a restart at its next call to that mirror. To cover the tim
 `--help` lists the timing options, and the log goes to standard error. The exit code is 0 after SIGTERM or Ctrl-C, 1 if state/ is unusable or in use, and 2 for a bad option or config.
 
 ## What's proved
-- No mirror is asked to unseal a file until the keeper's clock has reached the announced time.
-- Every mirror in a new table had that province's one edition open and sound at its latest check. One that has since shown a new boot id, or failed a check, is left out until it passes another. Making the checks and passing on their outcome is only tested.
-- While the keeper runs, an edition number never goes down. Keeping it across a crash is only tested.
-- The keeper decides to open a province only when it's due and enough mirrors serve it, and to unseal a copy only on a mirror that it has withdrawn. Acting on those decisions is only tested.
+- **Nothing is unsealed early.** No mirror is asked to unseal a file until the keeper's clock has reached the announced time.
+- **A province opens properly.** A new table opens a province only if fleet.json's hour has come by the keeper's clock, and it lists enough mirrors for `min_copies` and for that province's demand. An edition that isn't listed yet is unsealed only if that many mirrors had a sound copy at their latest checks.
+- **Only checked mirrors are listed.** Every mirror in a new table had that province's one edition open and sound at its latest check, under the boot id in its entry. Sound means that the checksum matched, and that three lookups were answered with that boot id and edition. Comparing their rows with the file is only tested.
+- **Bad news counts.** Once a new boot id or a failed check is recorded, that mirror is in no new table until it passes another check. Once a copy is recorded as wrong, it's in none for as long as the mirror holds it and the keeper runs. That every failure and every wrong copy gets recorded, and how soon the table is then saved, are only tested.
+- **Editions don't go down.** A keeper starts from the table that it loaded, never lowers an edition, and saves only its latest draft. That the file survives a crash and reads back the same is only tested.
+- **A mirror is drained before it's changed.** The keeper unseals a copy, or removes one that the latest check found open, only on a mirror that it has withdrawn, that's out of the table, and whose drain is over. A drain starts only once a table without that mirror is saved. Reading the clock for it, and the tickets that stop a late call, are only tested.
+- **Tidying up leaves enough.** The keeper decides to remove a copy of the listed edition only if it's damaged, its mirror has opened a later edition, or as many other mirrors serve it as the province needs.
+
+The proofs say what can't happen. They take a mirror's reports as true, and don't say that anything gets done.
 
 ## What's only tested
-Everything else: reading files, placement, repairs, removals, and that a correction finishes. The real `main` runs against fake mirrors through kills, power cuts, a full disk, late calls and random mishaps, while its table is compared with what the mirrors serve. test/results_day.py runs the built program on 1.2 million candidates.
+Everything else: reading files, placement, that a spare gives way to a needed copy, that lost copies are replaced, and that openings and corrections finish.
+- The real `main` runs against four fake mirrors in fleets of seven shapes, which need one to four copies, with and without spares or room. It goes through random mishaps in all of them, and kills, power cuts, a full disk and late calls in one. All the while, its table is compared with what the mirrors serve and the lookups that they've had. During the mishaps, a restarted mirror or a wrong copy has to be unlisted within 1.2 seconds if that mirror answers promptly.
+- src/crowding.tests follows nearly full fleets over time, as files arrive and grow and mirrors are lost. Each has to come to rest with every copy that there's room for.
+- test/results_day.py runs the built program on 1.2 million candidates.
