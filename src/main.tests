@@ -178,6 +178,20 @@ test "a mirror that's up but keeps no uploads is replaced" {
   })
 }
 
+test "two mirrors whose uploads hang don't pass a province back and forth" {
+  set_time_limit(120s)
+  with_fleet(:single, 0s, _ => {
+    for name in ["a", "b"] {
+      set_peer_behavior(name, Behavior { path: "/copies", response: :stall })
+    }
+
+    // Each takes three uploads of 30 seconds to be given up on.
+    scene.drop_in("hue", 1)
+    watch(200s)
+    expect listing("hue") == "1: c"
+  })
+}
+
 test "a mirror that reports an absurd list of copies is unlisted, and harms no other" {
   held = `{"province":"hue","edition":9,"sha256":"","bytes":1099511627776,"is_open":false}`
   body = `{"boot":"b","ticket":"t","copies":[` + (held + ",").repeat(70_000) + held + "]\}"
