@@ -1,7 +1,7 @@
 // Follows a nearly full fleet over time, a second at a time, with no network or disk. The room on
 // each mirror is worked out here from what it holds, and not from the keeper's plan.
 import system
-import ./checks { CheckedCopy }
+import ./checks { CheckedCopy, Health }
 import ./config { Config, Province }
 import ./fleet { Fleet }
 import ./mirror_state { Chore }
@@ -39,7 +39,22 @@ type Step =
 
 type Pause = Int where 0 <= it <= 12
 
-data Machine { space: Int, is_up: Bool = true, boots: Int = 1, copies: List<CheckedCopy> = [] }
+// What can be wrong for good with a mirror that answers every visit.
+type Defect = drops_uploads | hangs_on_uploads | spoils_copies | fails_lookups | never_unseals
+
+data Machine {
+  space: Int,
+  is_up: Bool = true,
+  boots: Int = 1,
+  copies: List<CheckedCopy> = [],
+  defect: Defect? = none,
+}
+
+table health_on_arrival(defect: Defect?) -> Health {
+  some(:spoils_copies) => :damaged
+  some(:fails_lookups) => :failing
+  else                 => :sound
+}
 
 fn Machine.holds(self, id: FileId) -> Bool { @is_up and @copies.any(held => held.id == id) }
 
@@ -103,7 +118,8 @@ fn Day.pass(edit self, seconds: Int) {
     @routes = @fleet.draft_table(the_hour + @elapsed)
     @fleet.record_saved(at(@elapsed))
     _ = @fleet.replan(at(@elapsed))
-    for slot in 0..@machines.size {
+    for slot, machine in copy @machines {
+      if machine.defect is some(:hangs_on_uploads) and @elapsed.seconds() % 4 != 0 { continue }
       if @fleet.next_upload(slot) is some((id, _)) { @perform(slot, Chore { action: :upload, id }) }
     }
   }
@@ -122,7 +138,12 @@ fn Day.perform(edit self, slot: Int, chore: Chore) {
 
   edit machine = @machines[slot]
   match chore.action {
-    :upload => machine.copies.push(CheckedCopy { id, bytes, is_open: false, health: :sound })
+    :upload if machine.defect is some(:drops_uploads | :hangs_on_uploads) => {}
+    :unseal if machine.defect is some(:never_unseals) => {}
+    :upload => {
+      health = health_on_arrival(machine.defect)
+      machine.copies.push(CheckedCopy { id, bytes, is_open: false, health })
+    }
     :remove => machine.copies.retain(held => held.id != id)
     :unseal => {
       machine.copies.retain(held => held.id.province != id.province or not held.is_open)
@@ -320,4 +341,27 @@ type HurriedSteps = List<(Step, Pause)> where it.size <= 24
 
 test "and so it is in the end, if the steps come quickly" (layout: Layout, steps: HurriedSteps) {
   _ = after_hurrying(layout, steps)
+}
+
+// ## Faulty mirrors
+
+// The mirrors come down with their defects, and then hue gets its first file or a correction.
+data Outbreak { defects: [Defect?; 4], needed: Needed, spares: Spares, is_already_open: Bool }
+
+test "a file is served wherever enough mirrors work, whatever ails the rest" (outbreak: Outbreak) {
+  needed = outbreak.needed
+  var day = Day(Layout { mirrors: [5; 4], needed: [needed, 1, 1], spares: outbreak.spares })
+  if outbreak.is_already_open {
+    day.apply(:arrives(:hue, 1))
+    day.settle()
+  }
+
+  for slot, defect in outbreak.defects { day.machines[slot].defect = defect }
+  day.apply(:arrives(:hue, 1))
+  day.pass(150)
+
+  if outbreak.defects.count(defect => defect is none) >= needed {
+    route = day.routes.provinces["hue"]
+    expect route.edition == day.newest("hue").edition and route.mirrors.size >= needed
+  }
 }
