@@ -21,7 +21,7 @@
 - A copy that was found wrong stays unlisted until it's uploaded again. A keeper that restarts before removing it has to find the fault again.
 - A copy whose lookups get status 500 is unlisted, and is uploaded again if that lasts for `--replace-after`.
 - One failed check unlists a mirror. Its provinces move only when every check has failed for `--replace-after`, and don't move back.
-- After three failed chores or damaged copies for one province, a mirror loses that province for at least `--replace-after`.
+- After three failed chores or damaged copies for one province, a mirror loses that province for at least `--replace-after`. Until the keeper restarts, mirrors that have lost it less often are tried first, and this one unseals nothing of it unless it's assigned it again.
 - A surplus copy stays listed until the assigned mirrors, spares included, all serve the newest edition that there's room for, unless its space is wanted first. Copies aren't moved just to even out the load.
 - A needed copy that finds no free room takes the place of spares, the largest first. A copy counts as a spare only while its province has enough others ready. That mirror gets no uploads until they're gone.
 - A needed copy is never moved to make room for another. So on a nearly full fleet, a file can be left short of copies where a different packing would have fitted it.

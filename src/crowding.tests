@@ -348,7 +348,7 @@ test "and so it is in the end, if the steps come quickly" (layout: Layout, steps
 // The mirrors come down with their defects, and then hue gets its first file or a correction.
 data Outbreak { defects: [Defect?; 4], needed: Needed, spares: Spares, is_already_open: Bool }
 
-test "a file is served wherever enough mirrors work, whatever ails the rest" (outbreak: Outbreak) {
+fn expect_served_despite(outbreak: Outbreak) {
   needed = outbreak.needed
   var day = Day(Layout { mirrors: [5; 4], needed: [needed, 1, 1], spares: outbreak.spares })
   if outbreak.is_already_open {
@@ -364,4 +364,13 @@ test "a file is served wherever enough mirrors work, whatever ails the rest" (ou
     route = day.routes.provinces["hue"]
     expect route.edition == day.newest("hue").edition and route.mirrors.size >= needed
   }
+}
+
+test "a file is served wherever enough mirrors work, whatever ails the rest" (outbreak: Outbreak) {
+  expect_served_despite(outbreak)
+}
+
+test "mirrors that can't unseal don't use up a correction's turns" {
+  defects: [Defect?; 4] = [:drops_uploads, :never_unseals, :never_unseals, none]
+  expect_served_despite(Outbreak { defects, needed: 1, spares: 0, is_already_open: true })
 }

@@ -166,18 +166,21 @@ fn Fleet.need(self, province: Province) -> Need? {
 fn holding(mirror: Mirror, goal: Goal, now: MonotonicTime) -> Holding {
   copies = mirror.copies.filter(held => held.id.province == goal.province)
   is_barred = mirror.is_lost(now) or mirror.is_benched(goal.province) or goal.is_outrun_by(mirror)
+  times_benched = mirror.times_benched(goal.province)
   Holding {
-    tie: tie(is_barred, mirror.assigned.has(goal.province), not copies.is_empty()),
+    tie: tie(is_barred, mirror.assigned.has(goal.province), times_benched, not copies.is_empty()),
+    times_benched,
     bytes: copies.sum(held => Int(held.bytes)),
     is_ready: goal.can_count_on(mirror),
   }
 }
 
-table tie(is_barred: Bool, is_assigned: Bool, has_copy: Bool) -> Tie {
-  true | _    | _    => :barred
-  _    | true | _    => :assigned
-  _    | _    | true => :holds_copy
-  _    | _    | _    => :unrelated
+// What a mirror kept from before it was benched doesn't win it the province back.
+table tie(is_barred: Bool, is_assigned: Bool, times_benched: Int, has_copy: Bool) -> Tie {
+  true | _    | _ | _    => :barred
+  _    | true | _ | _    => :assigned
+  _    | _    | 0 | true => :holds_copy
+  _    | _    | _ | _    => :unrelated
 }
 
 // The next file to send to this mirror. The busiest province's goes first.

@@ -5,8 +5,8 @@ import ./result_file { FileId }
 pub type Action = upload | unseal | remove
 pub data Chore { action: Action, id: FileId }
 
-// A mirror that has had this many setbacks with a province is benched for it: the keeper leaves
-// those copies alone for a while, and gives the province to another mirror.
+// Each time a mirror has had this many setbacks with a province, it's benched for it: the keeper
+// leaves those copies alone for a while, and gives the province to another mirror.
 const setbacks_to_bench = 3
 
 pub type Mirror {
@@ -40,6 +40,7 @@ type Troubles {
   failing_since: Map<FileId, MonotonicTime> = Map(),
   // When each chore ended, until a later check shows whether it worked. Its reply may be lost.
   attempts: Map<Chore, MonotonicTime> = Map(),
+  // All that it has had with each province since the keeper started.
   setbacks: Map<Text, Int> = Map(),
   benched_until: Map<Text, MonotonicTime> = Map(),
 }
@@ -70,7 +71,7 @@ pub fn Mirror.serves(self, id: FileId) -> Bool {
 
 pub fn Mirror.can_unseal(self, id: FileId) -> Bool {
   @checked_boot is not none
-    and not @is_benched(id.province)
+    and not @is_passed_over(id.province)
     and not @newly_damaged.has(id)
     and @copies.any(held => held.id == id and not held.is_open and held.health is :sound)
 }
@@ -92,6 +93,15 @@ pub fn Mirror.is_past(self, id: FileId) -> Bool {
 }
 
 pub fn Mirror.is_benched(self, province: Str) -> Bool { @troubles.benched_until.has(province) }
+
+pub fn Mirror.times_benched(self, province: Str) -> Int {
+  (@troubles.setbacks.get(province) else 0) / setbacks_to_bench
+}
+
+// After the bench, it has to be assigned the province again before it gets a turn to unseal.
+fn Mirror.is_passed_over(self, province: Str) -> Bool {
+  @is_benched(province) or (@times_benched(province) > 0 and not @assigned.has(province))
+}
 
 pub fn Mirror.is_lost(self, now: MonotonicTime) -> Bool {
   @troubles.silent_since is some(since) and now - since >= @patience
@@ -206,9 +216,6 @@ fn Troubles.update_bench(edit self, set_back: Set<Text>, now: MonotonicTime, res
   for province in set_back {
     edit count = @setbacks.get_or_insert(province, 0)
     count += 1
-    if count == setbacks_to_bench {
-      count = 0
-      @benched_until[province] = now + rest
-    }
+    if count % setbacks_to_bench == 0 { @benched_until[province] = now + rest }
   }
 }

@@ -20,6 +20,7 @@ pub type Tie = assigned | holds_copy | unrelated | barred
 
 pub data Holding {
   tie: Tie = :unrelated,
+  times_benched: Int = 0,  // the fewest go first, so that faulty mirrors can't just take turns
   bytes: Size = 0,         // what its copies of the province take up now
   is_ready: Bool = false,  // whether its copy counts toward those that the province needs
 }
@@ -107,8 +108,8 @@ fn top_up(need: Need, copies: Int, weakest_tie: Tie, edit hosts: [Host]) {
 
 fn best_host(need: Need, hosts: [Host], fits: fn(Host) -> Bool) -> Int? {
   best = try hosts.find_min_by(host => {
-    is_fit = host.may_take(need) and fits(host)
-    (not is_fit, Int(host.holding(need).tie), host.demand, -host.free_bytes)
+    (is_fit, holding) = (host.may_take(need) and fits(host), host.holding(need))
+    (not is_fit, Int(holding.tie), holding.times_benched, host.demand, -host.free_bytes)
   })
 
   if hosts[best].may_take(need) and fits(hosts[best]) { best } else { none }
