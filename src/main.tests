@@ -154,6 +154,14 @@ test "a wrong copy is unlisted at once, even if the rest of its mirror's check i
   })
 }
 
+test "a mirror that hangs up on one copy's lookups stays listed for its other province" {
+  with_open_results(_ => {
+    set_peer_behavior("a", Behavior { path: "/results/hue", response: :drop })
+    watch(3s)
+    expect listing("hue") == "1: c d" and listing("son-la") == "1: a b c"
+  })
+}
+
 test "a lost mirror's copies move, and are cleared from it when it returns" {
   failure: scenarios.PeerResponse = each(:down, :stall, :status(503))
   with_open_results(_ => {
