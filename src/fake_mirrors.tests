@@ -10,6 +10,8 @@ pub data FakeCopy {
   content: Text,
   // How many public lookups it has answered under each boot id.
   lookups: Map<Text, Int> = Map(),
+  // What every lookup in it gets, if the mirror can't read it.
+  breakdown: FakeResponse? = none,
 }
 
 pub data FakeMirror {
@@ -34,7 +36,7 @@ pub fn FakeMirror.open_edition(self, province: Str) -> Int? {
 // Whether its answers are those of the file that `scene.drop_in` wrote.
 pub fn FakeCopy.is_intact(self) -> Bool { @content.contains("{@held.province},{@held.edition}.25") }
 
-fn FakeCopy.is_of(self, province: Str, edition: Int?) -> Bool {
+pub fn FakeCopy.is_of(self, province: Str, edition: Int?) -> Bool {
   @held.province == province and edition == Int(@held.edition)
 }
 
@@ -99,6 +101,7 @@ fn FakeMirror.look_up_in_public(edit self, province: Str, candidate: Str) -> Fak
 fn FakeMirror.look_up(self, province: Str, edition: Int?, candidate: Str) -> FakeResponse {
   missing = FakeResponse { status: 404, body: json.encode(Answer { boot: @boot() }) }
   found = @copies.first_where(one => one.is_of(province, edition)) else return missing
+  if found.breakdown is some(response) { return response }
   lines = found.content.lines()
   row = lines.first_where(line => line.starts_with("{candidate},")) else return missing
   FakeResponse { body: json.encode(Answer { boot: @boot(), edition, row }) }

@@ -1,7 +1,7 @@
 // These tests run the real main on a simulated machine.
 import server/scenarios {
-  Behavior, HostProcess, Peers, move_clock, run_command, set_peer, set_peer_behavior, start_command,
-  wait, write_file,
+  Behavior, FakeResponse, HostProcess, Peers, move_clock, run_command, set_peer, set_peer_behavior,
+  start_command, wait, write_file,
 }
 import ./fake_mirrors { FakeMirror }
 import ./mishaps { Event, Mishap, Ordeal }
@@ -159,6 +159,33 @@ test "a mirror that hangs up on one copy's lookups stays listed for its other pr
     set_peer_behavior("a", Behavior { path: "/results/hue", response: :drop })
     watch(3s)
     expect listing("hue") == "1: c d" and listing("son-la") == "1: a b c"
+  })
+}
+
+test "however a copy's lookups break down, it alone is unlisted, and it's uploaded again" {
+  set_time_limit(120s)
+  breakdown = each(
+    FakeResponse { status: each(0, 204, 302, 400, 403, 414, 500, 502, 504) },
+    FakeResponse { status: each(200, 404), body: each("<html>", "\{\}") },
+    FakeResponse { delay_ms: 60_000 },
+  )
+
+  // Edition 1 is open, and edition 2 is a correction that's still sealed.
+  edition = each(1, 2)
+  with_open_results(_ => {
+    if edition == 2 { scene.drop_in("hue", 2) }
+    while not Peers.mirrors["a"].copies.any(one => one.is_of("hue", edition)) { watch(100ms) }
+    for edit one in Peers.mirrors["a"].copies {
+      if one.is_of("hue", edition) { one.breakdown = breakdown }
+    }
+
+    for _ in 0..300 {
+      watch(100ms)
+      expect listing("son-la") == "1: a b c"
+    }
+
+    expect_fully_served(edition)
+    expect Peers.mirrors["a"].copies.all(one => one.breakdown is none)
   })
 }
 
