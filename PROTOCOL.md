@@ -13,6 +13,6 @@ Every call but the public lookup needs `Authorization: Bearer TOKEN`.
 | `GET /copies/PROVINCE/EDITION/CANDIDATE` | Looks in that copy, even if it's sealed. |
 | `GET /results/PROVINCE/CANDIDATE` | The public lookup, in the open copy. |
 
-A lookup returns `{"boot", "edition", "row"}`, where `row` is the candidate's line without its line ending. If there's no such copy or candidate, it returns 404 with `{"boot"}`.
+A lookup returns `{"boot", "edition", "row"}`, where `row` is the candidate's line without its line ending. If there's no such copy or candidate, it returns 404 with `{"boot"}`. When a lookup gets no proper answer, the keeper asks for the province `_`, and takes that 404 to mean that only the one copy is at fault.
 
 A call whose ticket isn't the latest visit's gets 409, and does nothing. So a call that was delayed in the network can't change what a mirror serves after the keeper has checked it again.

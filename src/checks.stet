@@ -10,7 +10,7 @@ const lookups_at_once = 8
 pub type Health =
   | sound
   | damaged       // Its checksum or one of its answers was wrong.
-  | failing       // The mirror responded to a lookup with an error.
+  | failing       // The mirror is up, but a lookup in this copy got no answer.
   | unrecognized  // The keeper has no such file to compare it with.
 
 pub data CheckedCopy { id: FileId, bytes: CopyBytes, is_open: Bool, health: Health }
@@ -49,7 +49,7 @@ fn check_copy(api: MirrorApi, boot: Str, held: HeldCopy, files: Catalog) -> Heal
 
   for _ in 0..samples_per_copy {
     row = file.row(Random.below(file.row_count()))
-    answer = api.look_up(held, row.candidate) else return :failing
+    answer = api.look_up(boot, held, row.candidate) else return :failing
     if answer.boot != boot { fail error.other("it restarted during the check") }
     if answer.edition != Int(held.edition) or answer.row != row.line { return :damaged }
   }

@@ -43,3 +43,18 @@ test "a restart, overload or nonsense fails the whole check" {
   expect health_of(hue_copy(), 503, "") fails _
   expect health_of(hue_copy(), 404, "<html>") fails _
 }
+
+test "a lookup with no answer is blamed on its copy only if the same mirror is up and not busy" {
+  (status, boot) = (each(u16(502), 429, 503), each("b1", "b2"))
+  var http = web.FakeHttp {}
+  http.by_url["https://a.example/results/hue/7"] = web.reply(status)
+  http.by_url["https://a.example/results/_/0"] = web.reply(404, `{"boot": "` + boot + `"}`)
+  api = MirrorApi("https://a.example", none, 1s)
+  with Http = edit http {
+    if status == 502 and boot == "b1" {
+      expect api.look_up("b1", hue_copy(), "7") is none
+    } else {
+      expect api.look_up("b1", hue_copy(), "7") fails _
+    }
+  }
+}

@@ -41,20 +41,40 @@ pub fn MirrorApi.begin_visit(self) -> Visit {
 }
 
 // An open copy is asked just as the public would ask it. Returns none if the mirror is up, but
-// fails on this copy.
-pub fn MirrorApi.look_up(self, held: HeldCopy, candidate: Str) -> Answer? {
-  sent = if held.is_open {
-    @public.send("/results/{held.province}/{candidate}", web.Request {})
+// fails on this copy. `boot` is the id that it gave at this visit.
+pub fn MirrorApi.look_up(self, boot: Str, held: HeldCopy, candidate: Str) -> Answer? {
+  client = if held.is_open { @public } else { @keeper }
+  sent = send_lookup(client, held, candidate)
+  if sent.status() is some(500) { return none }
+
+  read_answer(sent) catch e {
+    is_busy = sent.status() is some(429 | 503)
+    if is_busy or not answers_otherwise(client, boot, held) { fail e }
+    none
+  }
+}
+
+// Tells a bad copy from a bad mirror, by one try at the same lookup in a province that can't exist.
+fn answers_otherwise(client: web.Client, boot: Str, held: HeldCopy) -> Bool {
+  sent = send_lookup(web.Client { ..client, retry: none }, HeldCopy { ..held, province: "_" }, "0")
+  (read_answer(sent).boot == boot) catch _ { false }
+}
+
+fn send_lookup(client: web.Client, held: HeldCopy, candidate: Str) -> web.SendResult {
+  if held.is_open {
+    client.send("/results/{held.province}/{candidate}", web.Request {})
   } else {
-    @keeper.send("/copies/{held.province}/{held.edition}/{candidate}", web.Request {})
+    client.send("/copies/{held.province}/{held.edition}/{candidate}", web.Request {})
+  }
+}
+
+fn read_answer(sent: web.SendResult) -> Answer {
+  :response(response) = sent else fail error.other("a lookup failed: {sent.describe()}")
+  if response.status is not (200 | 404) {
+    fail error.other("a lookup got status {response.status}")
   }
 
-  :response(response) = sent else fail error.other("a lookup failed: {sent.describe()}")
-  match response.status {
-    200 | 404 => response.parse_json<Answer>()
-    500 => none
-    else => fail error.other("a lookup got status {response.status}")
-  }
+  response.parse_json<Answer>()
 }
 
 // These allow for a slow link, and for a mirror that indexes a file before it answers.
