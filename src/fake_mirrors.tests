@@ -15,13 +15,14 @@ pub data FakeCopy {
 }
 
 pub data FakeMirror {
+  name: Text,
   boots: Int = 1,
   visits: Int = 0,
   uploads: Int = 0,
   copies: List<FakeCopy> = [],
 }
 
-pub fn FakeMirror.boot(self) -> Text { "boot-{@boots}" }
+pub fn FakeMirror.boot(self) -> Text { "{@name}-{@boots}" }
 
 fn FakeMirror.ticket(self) -> Text { "{@boots}-{@visits}" }
 

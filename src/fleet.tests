@@ -14,7 +14,7 @@ fn two_mirrors(newest: Int, space_bytes: Size = 1000) -> Fleet {
 fn serving_on_a(newest: Int) -> Fleet {
   var fleet = two_mirrors(newest)
   fleet.record_check(0, "first", [open_copy(1)], at(0s))
-  fleet.record_check(1, "first", [], at(0s))
+  fleet.record_check(1, "other", [], at(0s))
   expect fleet.draft_table(the_hour).lists("hue", "a")
   fleet.record_saved(at(0s))
   fleet
@@ -36,10 +36,10 @@ test "a listed mirror changes only after a table without it is saved, and has dr
 
 test "a draft that lists a mirror counts, even if its save seemed to fail" {
   var fleet = serving_on_a(1)
-  fleet.record_check(1, "first", [open_copy(1)], at(10s))
+  fleet.record_check(1, "other", [open_copy(1)], at(10s))
   expect fleet.draft_table(the_hour).lists("hue", "b")
 
-  fleet.record_check(1, "first", [open_copy(1, :damaged)], at(20s))
+  fleet.record_check(1, "other", [open_copy(1, :damaged)], at(20s))
   expect fleet.take_chores(1, the_hour, at(20s)).is_empty()
 }
 

@@ -104,6 +104,25 @@ test "a province stays sealed past the hour until it has enough copies" {
   })
 }
 
+test "a mirror that has two addresses counts as one" {
+  with_keeper(0s, :usual, process => {
+    Peers.aliases["b"] = "a"
+    for name in ["c", "d"] { set_peer(name, :down) }
+    watch(20s)
+    expect listing("hue") == "0: " and Peers.mirrors["a"].open_edition("hue") is none
+    expect process.stderr().contains("is the same mirror as")
+
+    // It still does its share, under one of its names.
+    set_peer("c", :ok)
+    watch(10s)
+    expect listed_mirrors("hue").size == 2
+
+    scene.drop_in("hue", 2)
+    watch(15s)
+    expect listing("hue").starts_with("2:") and listed_mirrors("hue").size == 2
+  })
+}
+
 // ## Repairs
 
 test "a restarted mirror is unlisted until its samples have been checked" {
@@ -118,13 +137,13 @@ test "a restarted mirror is unlisted until its samples have been checked" {
 
     watch(2s)
     expect listing("hue") == "1: a c d" and Peers.mirrors["a"].uploads == 2
-    expect scene.saved_table().provinces["hue"].mirrors[0].boot == "boot-2"
+    expect scene.saved_table().provinces["hue"].mirrors[0].boot == "a-2"
   })
 }
 
 test "a mirror that comes back empty is loaded again" {
   with_open_results(_ => {
-    Peers.mirrors["a"] = FakeMirror { boots: 2 }
+    Peers.mirrors["a"] = FakeMirror { name: "a", boots: 2 }
     watch(1.2s)
     expect listing("hue") == "1: c d"
     watch(5s)

@@ -41,7 +41,7 @@ pub fn Ordeal.new() -> Ordeal { Ordeal {} }
 pub fn Ordeal.befall(edit self, name: Str, mishap: Mishap) {
   match mishap {
     :restarts => Peers.mirrors[name].boots += 1
-    :is_wiped => Peers.mirrors[name] = FakeMirror { boots: Peers.mirrors[name].boots + 1 }
+    :is_wiped => Peers.mirrors[name] = FakeMirror { name, boots: Peers.mirrors[name].boots + 1 }
     :rots => spoil(name, _ => "")
     :gives_wrong_marks => spoil(name, content => content.replace(".", ".0"))
     :goes_down => @disturb(name, :down)

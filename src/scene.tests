@@ -36,10 +36,14 @@ pub shared data World {
   shape: Shape = :usual,
   opens_at: Moment = Moment.epoch(),
   mirrors: Map<Text, FakeMirror> = Map(),
+  // The names whose address leads to another name's mirror.
+  aliases: Map<Text, Text> = Map(),
   highest_listed: Map<Text, Int> = Map(),
   // When each mirror and province were last seen together in the table.
   last_listed: Map<(Text, Text), Moment> = Map(),
 }
+
+fn World.mirror_behind(self, name: Str) -> Text { @aliases.get(name) else name }
 
 pub World is Peers {
   fn respond(edit self, request: PeerRequest) -> FakeResponse {
@@ -47,14 +51,15 @@ pub World is Peers {
     is_public = request.route is ["GET", "results", ..]
     expect is_public == (request.header("authorization") != "Bearer placeholder")
 
-    earlier = @mirrors[request.peer]
-    response = @mirrors[request.peer].respond(request)
-    mirror = @mirrors[request.peer]
+    target = @mirror_behind(request.peer)
+    earlier = @mirrors[target]
+    response = @mirrors[target].respond(request)
+    mirror = @mirrors[target]
     expect mirror.copies.sum(one => Int(one.held.bytes)) <= @shape.space_bytes
 
     // What the public gets from a mirror changes only after the table's readers have left it.
     for (name, province), seen in @last_listed {
-      if name == request.peer and mirror.open_edition(province) != earlier.open_edition(province) {
+      if name == target and mirror.open_edition(province) != earlier.open_edition(province) {
         expect request.at - seen >= default_drain
       }
     }
@@ -67,7 +72,7 @@ pub World is Peers {
 pub fn set_up(shape: Shape, opens_in: Duration) {
   Peers.shape = shape
   Peers.opens_at = Clock.now() + opens_in
-  for name in mirror_names { Peers.mirrors[name] = FakeMirror {} }
+  for name in mirror_names { Peers.mirrors[name] = FakeMirror { name } }
   mirrors = mirror_names.map(name => {
     json.object()
       .put("name", name)
@@ -116,10 +121,11 @@ pub fn check_table() {
   for province, route in routes.provinces {
     Peers.highest_listed[province] = route.edition
     for entry in route.mirrors {
-      Peers.last_listed[(entry.name, province)] = Clock.now()
+      name = Peers.mirror_behind(entry.name)
+      Peers.last_listed[(name, province)] = Clock.now()
 
       // The keeper may not have heard of a restart yet, but then the entry has the old boot id.
-      mirror = Peers.mirrors[entry.name]
+      mirror = Peers.mirrors[name]
       if entry.boot != mirror.boot() { continue }
       expect mirror.open_edition(province) == Int(route.edition)
       expect mirror.open_copy(province) is some(one) and (one.lookups.get(entry.boot) else 0) >= 3
