@@ -31,6 +31,13 @@ pub type Fleet {
   claim @event.has_distinct_names() and @mirrors.size == @event.mirrors.size
   claim every index, mirror in @mirrors { mirror.name == @event.mirrors[index].name }
 
+  // No machine is trusted under two names, so no copy is counted twice.
+  claim every i, one in @mirrors {
+    every j, other in @mirrors {
+      i == j or one.checked_boot is none or one.checked_boot != other.checked_boot
+    }
+  }
+
   // Only a draft changes the table.
   claim every method except [draft_table] { identical(@routes, old @routes) }
 
