@@ -20,6 +20,7 @@
 - A check compares each copy's SHA-256 and three random rows with the keeper's file. A whole check gets five times `--timeout`.
 - A copy that was found wrong stays unlisted until it's uploaded again. A keeper that restarts before removing it has to find the fault again.
 - A copy whose lookups get status 500 is unlisted, and is uploaded again if that lasts for `--replace-after`. So is one whose lookups get no proper answer, while its mirror still answers for a province that doesn't exist. If the mirror doesn't, or the status is 429 or 503, the whole check fails.
+- Two names in fleet.json whose mirrors give the same boot id count as one mirror, under the name that passed a check first. The other is logged, and is tried again every `--replace-after`.
 - One failed check unlists a mirror. Its provinces move only when every check has failed for `--replace-after`, and don't move back.
 - After three failed chores or damaged copies for one province, a mirror loses that province for at least `--replace-after`. Until the keeper restarts, mirrors that have lost it less often are tried first, and this one unseals nothing of it unless it's assigned it again.
 - A surplus copy stays listed until the assigned mirrors, spares included, all serve the newest edition that there's room for, unless its space is wanted first. Copies aren't moved just to even out the load.

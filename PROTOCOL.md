@@ -1,6 +1,6 @@
 # What a mirror has to do
 
-A mirror holds *copies*, each of which is one edition of one province's file. A copy arrives sealed, and at most one copy of a province is open to the public. A mirror picks a new random `boot` id each time it starts. It may keep its copies across a restart, or lose them.
+A mirror holds *copies*, each of which is one edition of one province's file. A copy arrives sealed, and at most one copy of a province is open to the public. A mirror picks a new random `boot` id each time it starts, and the keeper takes two addresses that give the same one for one mirror. It may keep its copies across a restart, or lose them.
 
 Every call but the public lookup needs `Authorization: Bearer TOKEN`.
 

@@ -128,7 +128,7 @@ fn Day.pass(edit self, seconds: Int) {
 fn Day.visit(edit self, slot: Int) {
   if not @machines[slot].is_up { return @fleet.record_silence(slot, at(@elapsed)) }
   boot = "{slot}-{@machines[slot].boots}"
-  @fleet.record_check(slot, boot, @machines[slot].copies, at(@elapsed))
+  expect @fleet.record_check(slot, boot, @machines[slot].copies, at(@elapsed)) is none
   for chore in @fleet.take_chores(slot, the_hour + @elapsed, at(@elapsed)) { @perform(slot, chore) }
 }
 

@@ -233,18 +233,31 @@ pub fn Fleet.record_damage(edit self, index: Int, id: FileId) {
   @has_news = true
 }
 
+// A boot id stays with the name that first passed a check with it, even while that name is silent,
+// or the machine could be changed under one name before it had drained under the other. A check
+// under another name doesn't count, and the first name is returned.
 pub fn Fleet.record_check(
   edit self,
   index: Int,
   boot: Str,
   found: [CheckedCopy],
   began: MonotonicTime,
-) {
-  claim @has_news and @mirrors[index].checked_boot == boot
-  claim every held in @mirrors[index].copies { held.health is not :sound or found.has(held) }
+) -> Text? {
+  claim if result is none {
+    @has_news
+      and @mirrors[index].checked_boot == boot
+      and every held in @mirrors[index].copies { held.health is not :sound or found.has(held) }
+  } else {
+    identical(@mirrors, old @mirrors)
+  }
+
+  for at, other in @mirrors {
+    if at != index and other.last_boot == boot { return other.name }
+  }
 
   @mirrors[index].record_check(boot, found, began)
   @has_news = true
+  none
 }
 
 pub fn Fleet.record_attempt(edit self, index: Int, chore: Chore, ended: MonotonicTime) {

@@ -13,8 +13,8 @@ fn two_mirrors(newest: Int, space_bytes: Size = 1000) -> Fleet {
 // Mirror a is in the saved table, and b is empty.
 fn serving_on_a(newest: Int) -> Fleet {
   var fleet = two_mirrors(newest)
-  fleet.record_check(0, "first", [open_copy(1)], at(0s))
-  fleet.record_check(1, "other", [], at(0s))
+  expect fleet.record_check(0, "first", [open_copy(1)], at(0s)) is none
+  expect fleet.record_check(1, "other", [], at(0s)) is none
   expect fleet.draft_table(the_hour).lists("hue", "a")
   fleet.record_saved(at(0s))
   fleet
@@ -23,7 +23,7 @@ fn serving_on_a(newest: Int) -> Fleet {
 test "a listed mirror changes only after a table without it is saved, and has drained" {
   var fleet = serving_on_a(2)
   found = [open_copy(1, each(:sound, :damaged)), sealed_copy(2)]
-  fleet.record_check(0, "first", found, at(10s))
+  expect fleet.record_check(0, "first", found, at(10s)) is none
   expect fleet.take_chores(0, the_hour, at(10s)).is_empty()
   expect not fleet.draft_table(the_hour).lists("hue", "a")
   expect fleet.take_chores(0, the_hour, at(20s)).is_empty()
@@ -36,11 +36,21 @@ test "a listed mirror changes only after a table without it is saved, and has dr
 
 test "a draft that lists a mirror counts, even if its save seemed to fail" {
   var fleet = serving_on_a(1)
-  fleet.record_check(1, "other", [open_copy(1)], at(10s))
+  expect fleet.record_check(1, "other", [open_copy(1)], at(10s)) is none
   expect fleet.draft_table(the_hour).lists("hue", "b")
 
-  fleet.record_check(1, "other", [open_copy(1, :damaged)], at(20s))
+  expect fleet.record_check(1, "other", [open_copy(1, :damaged)], at(20s)) is none
   expect fleet.take_chores(1, the_hour, at(20s)).is_empty()
+}
+
+test "a machine stays with its first name until it restarts, even if that name falls silent" {
+  var fleet = serving_on_a(1)
+  fleet.record_silence(0, at(1s))
+  expect fleet.record_check(1, "first", [open_copy(1)], at(2s)) == "a"
+  expect not fleet.draft_table(the_hour).lists("hue", "b")
+
+  expect fleet.record_check(1, "second", [open_copy(1)], at(3s)) is none
+  expect fleet.draft_table(the_hour).lists("hue", "b")
 }
 
 test "a province that leaves the config keeps its edition, and loses its mirrors" {
@@ -59,7 +69,7 @@ test "a province moves when its mirror has been silent too long, and doesn't mov
   expect fleet.chosen(30s) == "a" and fleet.next_upload(1) is none
   expect fleet.chosen(31s) == "b" and fleet.next_upload(1) is some((id, _)) and id == hue(1)
 
-  fleet.record_check(0, "first", [open_copy(1)], at(40s))
+  expect fleet.record_check(0, "first", [open_copy(1)], at(40s)) is none
   expect fleet.chosen(40s) == "b"
 }
 
@@ -69,7 +79,7 @@ test "a file isn't sent again until a check shows that it didn't arrive" {
   fleet.record_attempt(0, Chore { action: :upload, id: hue(2) }, at(1s))
   expect fleet.next_upload(0) is none
 
-  fleet.record_check(0, "first", [open_copy(1)], at(2s))
+  expect fleet.record_check(0, "first", [open_copy(1)], at(2s)) is none
   expect fleet.next_upload(0) is not none
 }
 

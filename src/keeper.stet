@@ -184,19 +184,33 @@ fn Link.keep_checking(self, opens_at: Moment) {
   while not tasks.is_canceled() {
     // Waking at the announced moment opens the provinces on time, however long the interval is.
     is_early = Clock.now() < opens_at
-    if @visit(opens_at, edit log) is :changed { continue }
-    _ = tasks.sleep(
-      if is_early { min(@timing.interval, opens_at - Clock.now()) } else { @timing.interval }
-    )
+    _ = tasks.sleep(match @visit(opens_at, edit log) {
+      :changed => continue
+      :duplicate => @timing.patience
+      :unchanged if is_early => min(@timing.interval, opens_at - Clock.now())
+      :unchanged => @timing.interval
+    })
   }
 }
 
-// A mirror that was changed is checked again at once, so that it can be listed.
-type VisitEnd = changed | unchanged
+// A mirror that was changed is checked again at once, so that it can be listed. A duplicate is
+// seldom tried, since each visit to it ends the one that's being made under its other name.
+type VisitEnd = changed | unchanged | duplicate
+
+type Duplicate { first_name: Text }
+
+Duplicate is Shown {
+  fn text(self) -> LogLine {
+    "its boot id shows that it is the same mirror as {@first_name}"
+  }
+}
 
 fn Link.visit(self, opens_at: Moment, edit log: News) -> VisitEnd {
   // A mirror is asked to do just the chores that were chosen after this visit's check.
-  claim before Shared.take_chores(index, _, _) { index == @index and Shared.record_check called }
+  claim before Shared.take_chores(index, _, _) {
+    index == @index and last Shared.record_check returned none
+  }
+
   claim before MirrorApi.unseal(_, id, _) {
     any Shared.take_chores returned chores { chores.has(Chore { action: :unseal, id }) }
   }
@@ -210,7 +224,7 @@ fn Link.visit(self, opens_at: Moment, edit log: News) -> VisitEnd {
     Shared.record_silence(@index, Clock.monotonic())
     heard_from_mirror.wake_all()
     log.report(@name, "can't be checked: {e}")
-    return :unchanged
+    return if e is Duplicate(_) { :duplicate } else { :unchanged }
   }
 
   chores = Shared.take_chores(@index, Clock.now(), Clock.monotonic())
@@ -252,7 +266,10 @@ fn Link.check(self, edit log: News) -> Text {
     heard_from_mirror.wake_all()
   })
 
-  Shared.record_check(@index, visit.boot, found, began)
+  if Shared.record_check(@index, visit.boot, found, began) is some(first_name) {
+    fail Duplicate { first_name }
+  }
+
   if found.first_where(held => held.health is :damaged | :failing) is some(unsound) {
     log.report(@name, "is up, but its {unsound.id} is {unsound.health}")
   } else {

@@ -17,7 +17,8 @@ pub type Mirror {
   patience: Duration,
   // The boot id that passed the latest check. It's none after a failed check or a restart.
   pub readonly checked_boot: Text? = none,
-  // What it held at the last check that it passed.
+  // Its boot id, and what it held, at the last check that it passed.
+  pub readonly last_boot: Text? = none,
   pub readonly copies: List<CheckedCopy> = [],
   // The copies that were found damaged since the last check that ran to its end.
   pub readonly newly_damaged: Set<FileId> = Set(),
@@ -34,6 +35,8 @@ pub type Mirror {
     (@checked_boot is none or @checked_boot == old @checked_boot) and @copies == old @copies
   }
   claim every method except [record_check] { @newly_damaged.has_all(old @newly_damaged) }
+  claim every method except [record_check] { @last_boot == old @last_boot }
+  claim @checked_boot is none or @checked_boot == @last_boot
 
 type Troubles {
   silent_since: MonotonicTime? = none,
@@ -46,7 +49,7 @@ type Troubles {
 }
 
 pub fn Mirror.new(name: Str, url: Str, space_bytes: Size, patience: Duration) -> Mirror {
-  claim result.checked_boot is none and result.name == name
+  claim result.checked_boot is none and result.last_boot is none and result.name == name
 
   Mirror { name, url, space_bytes, patience }
 }
@@ -168,6 +171,7 @@ pub fn Mirror.record_check(edit self, boot: Str, found: [CheckedCopy], began: Mo
   @troubles.update_bench(set_back, began, @patience)
   @newly_damaged.clear()
   @checked_boot = boot
+  @last_boot = boot
   @copies = judged
 }
 
