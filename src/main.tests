@@ -1,7 +1,7 @@
 // These tests run the real main on a simulated machine.
 import server/scenarios {
-  Behavior, FakeResponse, HostProcess, Peers, move_clock, run_command, set_peer, set_peer_behavior,
-  start_command, wait, write_file,
+  Behavior, FakeResponse, HostProcess, Peers, move_clock, read_file, run_command, set_peer,
+  set_peer_behavior, start_command, wait, write_file,
 }
 import ./fake_mirrors { FakeMirror }
 import ./mishaps { Event, Mishap, Ordeal }
@@ -431,6 +431,18 @@ test "a keeper with damaged state refuses to start" {
     write_file("exam/state/{file}", "candidate,")
     next = restart(process)
     expect next.wait_for_exit(1s) == 1 and next.stderr().contains("is damaged")
+  })
+}
+
+test "a mark that changes in the keeper's saved file doesn't reach the mirrors" {
+  with_open_results(process => {
+    path = "exam/state/editions/hue.1.csv"
+    saved = read_file(path) else panic("it was accepted")
+    write_file(path, saved.replace("1.25", "0.25"))
+    next = restart(process)
+    wait(10s)
+    expect Peers.mirrors["a"].copies.all(one => one.is_intact())
+    expect next.exit_code() == 1 and next.stderr().contains("is damaged")
   })
 }
 
