@@ -28,6 +28,7 @@
 - A needed copy is never moved to make room for another. So on a nearly full fleet, a file can be left short of copies where a different packing would have fitted it.
 - A mirror sets aside twice a file's size, so that a correction fits beside it. A file that too few mirrors are large enough for is refused.
 - The first file that's accepted under an edition number stays that edition. To undo a correction, put in a higher one.
+- A keeper won't start if a file in state/editions no longer matches the checksum beside it. Copying the original over it mends that. A file with no checksum beside it is trusted.
 - Only the newest edition is opened, so a correction that comes just before the announced time holds its province back until it's uploaded.
 - A correction waits for as many ready copies as an opening does. While it switches over, about half of the mirrors stay listed, or as many as the province needs if that's fewer. A province with a single copy has none for about `--drain`.
 - A correction isn't uploaded while too few mirrors are up and have room for it. The log says so, and the listed edition goes on being repaired. A mirror that had already switched, and can't be listed, is loaded with the listed edition again.

@@ -46,6 +46,6 @@ test "an unfit file is refused, and the saved edition stays as it was" {
 
   drop_in(unfit.file_name, results.replace("9.25", unfit.score))
   expect box.new_ids().is_empty() and Log.lines.any(line => line.contains(unfit.reason))
-  expect io.list_names("state/editions") == ["hue.2.csv"]
+  expect io.list_names("state/editions") == ["hue.2.csv", "hue.2.csv.sha256"]
   expect io.read_text("state/editions/hue.2.csv") == results
 }

@@ -18,6 +18,8 @@ pub fn StateFolder.lock_path(self) -> Path { "{@top}/lock" }
 
 fn StateFolder.edition_path(self, id: FileId) -> Path { "{@top}/editions/{id.file_name()}" }
 
+fn StateFolder.checksum_path(self, id: FileId) -> Path { "{@top}/editions/{id.file_name()}.sha256" }
+
 pub fn StateFolder.load_table(self) -> Table {
   saved = io.read("{@top}/routing.json") catch io.Error { reason: :missing, .. } { return Table() }
   json.decode_saved<Table>(saved) catch e { fail error.other("routing.json is damaged: {e}") }
@@ -49,10 +51,25 @@ pub fn StateFolder.load_files(self, provinces: [Province], routes: Table) -> Cat
 
 fn StateFolder.load_file(self, id: FileId) -> Frozen<ResultFile> {
   bytes = io.read(@edition_path(id))
-  Frozen.of(ResultFile.parse(bytes) catch e { fail error.other("the saved {id} is damaged: {e}") })
+  file = ResultFile.parse(bytes) catch e { fail error.other("the saved {id} is damaged: {e}") }
+
+  // Earlier releases saved no checksums.
+  checksum = io.read(@checksum_path(id)) catch io.Error { reason: :missing, .. } {
+    return Frozen.of(file)
+  }
+
+  if checksum != file.sha256.bytes {
+    fail error.other("the saved {id} is damaged: its checksum is wrong")
+  }
+
+  Frozen.of(file)
 }
 
+// A save that seemed to fail may have left other contents, and a crash mustn't pair those with this
+// checksum.
 pub fn StateFolder.save_file(self, id: FileId, file: ResultFile) {
+  io.remove(@edition_path(id))
+  io.save(@checksum_path(id), file.sha256)
   io.save_private(@edition_path(id), file.content)
 }
 

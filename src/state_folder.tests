@@ -28,3 +28,9 @@ test "whichever saved byte changes, an edition loads as it was accepted or not a
   loaded = state.load_hue() catch _ { return }
   expect loaded == results
 }
+
+test "an edition that was saved with no checksum still loads" {
+  state = with_one_edition()
+  io.remove(state.checksum_path(hue(1)))
+  expect state.load_hue() == results
+}
