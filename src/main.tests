@@ -271,6 +271,17 @@ test "a correction reaches every mirror, and the province is never without one" 
   })
 }
 
+test "a file that's numbered in nanoseconds doesn't block later corrections" {
+  with_open_results(process => {
+    scene.drop_in("hue", 1_800_000_000_000_000_000)
+    watch(2s)
+    scene.drop_in("hue", 2)
+    watch(15s)
+    expect listing("hue") == "2: a c d"
+    expect process.stderr().contains("hue.1800000000000000000.csv: refused")
+  })
+}
+
 test "a second correction may overtake the first at any point" {
   gap = 1s * each(0..10)
   with_open_results(_ => {
