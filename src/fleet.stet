@@ -81,7 +81,7 @@ pub fn Fleet.files(self) -> Catalog { @catalog }
 pub fn Fleet.add_file(edit self, id: FileId, take file: Frozen<ResultFile>) { @catalog[id] = file }
 
 fn Fleet.editions(self, province: Str) -> List<Size> {
-  @catalog.filter_map((id, _) => if id.province == province { Size.of(id.edition) } else { none })
+  @catalog.filter_map((id, _) => if id.province == province { id.edition } else { none })
 }
 
 fn Fleet.bytes_of(self, id: FileId) -> Size? { @catalog.get(id).map(file => file.content.size) }

@@ -9,7 +9,7 @@ import sha256
 import ./config
 
 // Editions count from 1. Each correction has a higher number.
-pub data FileId { province: Text, edition: Int }
+pub data FileId { province: Text, edition: Size }
 
 pub FileId is Shown {
   fn text(self) -> LogLine { "{@province} edition {@edition}" }

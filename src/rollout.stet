@@ -20,14 +20,14 @@ pub data Goal {
   is_held_back: Bool = false,  // whether too few mirrors have room for its correction
 }
 
-pub fn Goal.file(self, edition: Int) -> FileId { FileId { province: @province, edition } }
+pub fn Goal.file(self, edition: Size) -> FileId { FileId { province: @province, edition } }
 
-fn Goal.serving(self, edition: Int, mirrors: [Mirror]) -> Int {
+fn Goal.serving(self, edition: Size, mirrors: [Mirror]) -> Int {
   id = @file(edition)
   mirrors.count(mirror => mirror.serves(id))
 }
 
-fn Goal.ready(self, edition: Int, mirrors: [Mirror]) -> Int {
+fn Goal.ready(self, edition: Size, mirrors: [Mirror]) -> Int {
   id = @file(edition)
   mirrors.count(mirror => mirror.is_ready(id))
 }
