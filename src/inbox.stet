@@ -68,7 +68,8 @@ fn Inbox.judge_if_changed(
 }
 
 fn judge(name: Str, bytes: [u8], event: Config, state: StateFolder, held: Catalog) -> Verdict {
-  id = FileId.from_file_name(name) else return :refused("its name isn't PROVINCE.EDITION.csv")
+  id = FileId.from_file_name(name)
+    else return :refused("its name isn't PROVINCE.EDITION.csv, with an edition from 1 to 2^56")
   province = event.provinces.first_where(one => one.name == id.province)
     else return :refused("its province isn't in fleet.json")
 

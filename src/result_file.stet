@@ -19,7 +19,8 @@ pub fn FileId.file_name(self) -> Text { "{@province}.{@edition}.csv" }
 
 pub fn FileId.from_file_name(name: Str) -> FileId? {
   (province, rest) = (try name.strip_suffix(".csv")).cut('.')
-  id = FileId { province, edition: try (try rest).to_int() }
+  number = try (try rest).to_int()
+  id = FileId { province, edition: try Size.of(number) }
 
   // Comparing the names rules out a second spelling of the number, such as 01.
   if config.is_name(province) and id.edition >= 1 and id.file_name() == name { id } else { none }

@@ -34,3 +34,8 @@ test "an edition has just one file name" {
   name = each("hue.csv", "hue.0.csv", "hue.01.csv", "hue.+1.csv", "Hue.1.csv", ".1.csv", "hue.1")
   expect FileId.from_file_name(name) is none
 }
+
+test "an edition goes up to 2^56" {
+  expect FileId.from_file_name("hue.{1 << 56}.csv") is not none
+  expect FileId.from_file_name("hue.{(1 << 56) + 1}.csv") is none
+}
