@@ -49,3 +49,13 @@ test "an unfit file is refused, and the saved edition stays as it was" {
   expect io.list_names("state/editions") == ["hue.2.csv", "hue.2.csv.sha256"]
   expect io.read_text("state/editions/hue.2.csv") == results
 }
+
+fn most_bytes_read() -> Int {
+  Fs.read.calls.map(call => if call.result is :ok(bytes) { bytes.size } else { 0 }).max() else 0
+}
+
+test "a stray export in the folder isn't read" {
+  var box = Inbox("results")
+  drop_in("dump.csv", results.repeat(1000))
+  expect box.new_ids().is_empty() and most_bytes_read() == 0
+}
