@@ -59,3 +59,14 @@ test "a stray export in the folder isn't read" {
   drop_in("dump.csv", results.repeat(1000))
   expect box.new_ids().is_empty() and most_bytes_read() == 0
 }
+
+test "whatever a file is called, no more is read than a mirror could take" {
+  (event, state) = (small_event(100), StateFolder.create("state"))
+  var box = Inbox("results")
+  drop_in("hue.2.csv", results)
+  held = box.collect(event, state, Map())
+  expect held.has(hue(2))
+
+  drop_in(each(Unfit.all).file_name, results.repeat(each(2, 1000)))
+  expect box.collect(event, state, held).is_empty() and most_bytes_read() <= 50
+}
