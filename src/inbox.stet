@@ -61,25 +61,37 @@ fn Inbox.judge_if_changed(
   if @settled.get(name) == stat { return :known }
   if stat.kind is not :file { return :refused("it isn't a plain file") }
 
-  verdict = judge(name, io.read(path), event, state, held)
+  verdict = judge(name, path, stat.size, event, state, held)
   if verdict is :accepted(id, file) { state.save_file(id, file.value) }
   @settled[name] = stat
   verdict
 }
 
-fn judge(name: Str, bytes: [u8], event: Config, state: StateFolder, held: Catalog) -> Verdict {
+fn judge(
+  name: Str,
+  path: Path,
+  size: Size,
+  event: Config,
+  state: StateFolder,
+  held: Catalog,
+) -> Verdict {
   id = FileId.from_file_name(name)
     else return :refused("its name isn't PROVINCE.EDITION.csv, with an edition from 1 to 2^56")
   province = event.provinces.first_where(one => one.name == id.province)
     else return :refused("its province isn't in fleet.json")
 
+  if not event.has_space_for(province, size) {
+    return :refused("too few mirrors are large enough for it")
+  }
+
+  // Only now is it known to be worth the memory.
+  bytes = io.read(path, size) catch io.Error { reason: :too_large, .. } {
+    fail error.other("it's still growing")
+  }
+
   if held.any((other, _) => other.province == id.province and other.edition >= id.edition) {
     if state.has_file(id, bytes) { return :known }
     return :refused("a correction needs a higher edition number")
-  }
-
-  if not event.has_space_for(province, bytes.size) {
-    return :refused("too few mirrors are large enough for it")
   }
 
   // Parsing a large file here would hold up the checks.
