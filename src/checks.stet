@@ -23,6 +23,16 @@ pub fn check_copies(
   files: Catalog,
   on_damage: concurrent fn(FileId),
 ) -> List<CheckedCopy> {
+  // A copy is reported as sound only if its own check, under this visit's boot id, said so.
+  claim before check_copy(_, boot, held, _) { boot == visit.boot and visit.copies.has(held) }
+  claim if succeeds {
+    every found in result {
+      found.health is not :sound or any check_copy(_, _, held, _) returned health {
+        health is :sound and held.id() == found.id and held.is_open == found.is_open
+      }
+    }
+  }
+
   tasks.map(visit.copies, max_tasks: lookups_at_once, held => {
     health = check_copy(api, visit.boot, held, files)
     if health is :damaged { on_damage(held.id()) }
