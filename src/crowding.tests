@@ -375,3 +375,8 @@ test "mirrors that can't unseal don't use up a correction's turns" {
   defects: [Defect?; 4] = [:drops_uploads, :never_unseals, :never_unseals, none]
   expect_served_despite(Outbreak { defects, needed: 1, spares: 0, is_already_open: true })
 }
+
+test "nor do they when they come back as spares" {
+  defects: [Defect?; 4] = [:never_unseals, :never_unseals, none, :never_unseals]
+  expect_served_despite(Outbreak { defects, needed: 1, spares: 2, is_already_open: true })
+}
