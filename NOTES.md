@@ -22,7 +22,7 @@
 - A copy whose lookups get status 500 is unlisted, and is uploaded again if that lasts for `--replace-after`. So is one whose lookups get no proper answer, while its mirror still answers for a province that doesn't exist. If the mirror doesn't, or the status is 429 or 503, the whole check fails.
 - Two names in fleet.json whose mirrors give the same boot id count as one mirror, under the name that passed a check first. The other is logged, and is tried again every `--replace-after`.
 - One failed check unlists a mirror. Its provinces move only when every check has failed for `--replace-after`, and don't move back.
-- After three failed chores or damaged copies for one province, a mirror loses that province for at least `--replace-after`. Until the keeper restarts, mirrors that have lost it less often are tried first, and this one unseals nothing of it unless it's assigned it again.
+- After three failed chores or damaged copies for one province, a mirror loses that province for at least `--replace-after`. Until the keeper restarts, mirrors that have lost it less often are assigned it first, and switch to its corrections first.
 - A surplus copy stays listed until the assigned mirrors, spares included, all serve the newest edition that there's room for, unless its space is wanted first. Copies aren't moved just to even out the load.
 - A needed copy that finds no free room takes the place of spares, the largest first. A copy counts as a spare only while its province has enough others ready. That mirror gets no uploads until they're gone.
 - A needed copy is never moved to make room for another. So on a nearly full fleet, a file can be left short of copies where a different packing would have fitted it.

@@ -74,7 +74,7 @@ pub fn Mirror.serves(self, id: FileId) -> Bool {
 
 pub fn Mirror.can_unseal(self, id: FileId) -> Bool {
   @checked_boot is not none
-    and not @is_passed_over(id.province)
+    and not @is_benched(id.province)
     and not @newly_damaged.has(id)
     and @copies.any(held => held.id == id and not held.is_open and held.health is :sound)
 }
@@ -99,11 +99,6 @@ pub fn Mirror.is_benched(self, province: Str) -> Bool { @troubles.benched_until.
 
 pub fn Mirror.times_benched(self, province: Str) -> Int {
   (@troubles.setbacks.get(province) else 0) / setbacks_to_bench
-}
-
-// After the bench, it has to be assigned the province again before it gets a turn to unseal.
-fn Mirror.is_passed_over(self, province: Str) -> Bool {
-  @is_benched(province) or (@times_benched(province) > 0 and not @assigned.has(province))
 }
 
 pub fn Mirror.is_lost(self, now: MonotonicTime) -> Bool {

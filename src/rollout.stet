@@ -125,9 +125,19 @@ fn Goal.may_advance(self, mirror: Mirror, mirrors: [Mirror]) -> Bool {
   (listed, newest) = (@file(@listed), @file(@newest))
   if @newest <= @listed or not mirror.can_unseal(newest) { return false }
   if @ready(@newest, mirrors) < @needed { return false }
+  if not mirror.serves(listed) { return true }
 
-  on_their_way = mirrors.count(other => other.is_ready(newest) and not other.serves(listed))
-  not mirror.serves(listed) or on_their_way < @takeover_size(mirrors)
+  // The mirrors that have been benched least go first, or faulty ones could use up every turn.
+  rank = mirror.times_benched(@province)
+  if mirrors.any(other => other.can_unseal(newest) and other.times_benched(@province) < rank) {
+    return false
+  }
+
+  starting = mirrors.count(other => {
+    other.can_unseal(newest) and not other.serves(listed) and other.times_benched(@province) == rank
+  })
+
+  @serving(@newest, mirrors) + starting < @takeover_size(mirrors)
 }
 
 fn Goal.is_unwanted(
