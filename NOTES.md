@@ -2,13 +2,21 @@
 
 ## Open questions
 - SPEC.md gives no protocol for the mirrors and no format for the files, so both are made up, in PROTOCOL.md and README.md. Do real mirrors have to be matched?
-- The keeper can only learn of a restart at its next call to that mirror, and the table still lists the mirror until then. Each entry has the boot id that was checked, so that a reader can close that gap. Is that enough?
+- The keeper can only learn of a restart at its next check of that mirror, and the table still lists the mirror until then. Each entry has the boot id that was checked, so that a reader can close that gap. Is that enough?
 - A keeper that stops leaves its last table in place, since an empty one would take the results offline. Should it be emptied?
+- routing.json can be read a moment before it's safely on disk. After a power cut in that moment the table before it is back, so a reader may see an edition go down. Should readers be required to keep the highest edition that they've seen?
+- A mirror whose uploads hang takes about 90 s to be given up on for each of its provinces, one after another. Two such mirrors can hold a province back for many minutes while others have room. Should three failed uploads cost a mirror every province that it's still waiting for?
+- The keeper forgets a wrong copy if it restarts before removing it, and lists it again. With one bad row in 100,000, the samples would take about nine hours to find it again. Should wrong copies be saved in state/, or mirrors be required to recompute their checksums?
+- A mirror that still holds an earlier exam's higher edition is never given that province, and the log only says that too few were assigned. Should a new exam clear the mirrors? That would also undo corrections if state/ were lost.
+- One busy answer (429 or 503) that's repeated on its retry unlists a whole mirror, so a crowd can empty the table. Should a busy mirror stay listed?
+- A mirror that passes one check in every `--replace-after` is never replaced, however seldom it's listed, and one that has only just gone silent can still be assigned new files. Should such mirrors be passed over?
+- On a nearly full fleet, a file can stay unopened where moving a needed copy would have made room. So can a province whose correction comes before the hour and doesn't fit, though its first edition did. Should copies be moved, or the first edition be opened?
+- A change to `opens_at` does nothing until the keeper is restarted, so a postponed announcement opens at the old time. Should it watch fleet.json?
 
 ## Rules that must always hold
 1. No file is unsealed before the announced time.
 2. Every mirror listed for a province serves the same edition.
-3. A province's edition number never goes down, even across a crash.
+3. A province's edition number never goes down, even across a crash. A power cut during a save is the exception, as above.
 4. A restarted mirror stays unlisted until it has been checked again.
 5. A province doesn't open until enough copies of it are ready.
 6. A copy that a check finds wrong is unlisted.
@@ -18,7 +26,9 @@
 
 ## Other rules
 - A check compares each copy's SHA-256 and three random rows with the keeper's file. A whole check gets five times `--timeout`.
-- A copy that was found wrong stays unlisted until it's uploaded again. A keeper that restarts before removing it has to find the fault again.
+- A copy that was found wrong stays unlisted until it's uploaded again, or the keeper restarts.
+- A copy that's missing or failing is unlisted when its mirror's check ends.
+- Files in results/ whose names start with a dot, or don't end in `.csv` in lower case, are ignored. The log says nothing of them, or of a province that has no file.
 - A copy whose lookups get status 500 is unlisted, and is uploaded again if that lasts for `--replace-after`. So is one whose lookups get no proper answer, while its mirror still answers for a province that doesn't exist. If the mirror doesn't, or the status is 429 or 503, the whole check fails.
 - Two names in fleet.json whose mirrors give the same boot id count as one mirror, under the name that passed a check first. The other is logged, and is tried again every `--replace-after`.
 - One failed check unlists a mirror. Its provinces move only when every check has failed for `--replace-after`, and don't move back.

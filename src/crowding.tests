@@ -1,4 +1,4 @@
-// Follows a nearly full fleet over time, a second at a time, with no network or disk. The room on
+// Follows a nearly full or faulty fleet a second at a time, with no network or disk. The room on
 // each mirror is worked out here from what it holds, and not from the keeper's plan.
 import system
 import ./checks { CheckedCopy, Health }
